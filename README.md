@@ -1,0 +1,3 @@
+# theorems
+
+Reads and writes archives of nameless theorems.

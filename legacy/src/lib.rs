@@ -1,0 +1,25 @@
+//! The proof group's older tools for nameless theorem files.
+//!
+//! Nothing here recurses, so no statement is too deep for the stack.
+
+mod archive;
+mod encoder;
+mod syntax;
+
+pub use archive::Archive;
+pub use encoder::encode;
+
+/// What's wrong with a file, and on which line, counted from 1.
+#[derive(Debug)]
+pub struct Error {
+    pub line: usize,
+    pub message: String,
+}
+
+/// Returns the lines that aren't blank or comments, with their numbers.
+fn content_lines(text: &str) -> impl Iterator<Item = (usize, &str)> {
+    let text = text.strip_prefix('\u{feff}').unwrap_or(text);
+    (1..)
+        .zip(text.lines().map(str::trim_ascii))
+        .filter(|(_, line)| !line.is_empty() && !line.starts_with('#'))
+}

@@ -1,0 +1,14 @@
+//! The Rust side of legacy.stet.
+
+// stet writes this module, which has the types of legacy.stet.
+mod stet;
+
+type Result<T> = std::result::Result<T, Box<dyn std::error::Error>>;
+
+fn bad_line(error: legacy::Error) -> stet::BadLine {
+    stet::BadLine { line: error.line, message: error.message }
+}
+
+pub fn encode(source: &str) -> Result<String> {
+    Ok(legacy::encode(source).map_err(bad_line)?.to_string())
+}

@@ -1,0 +1,70 @@
+test "variables count outward, and equal subexpressions are stored once" {
+  expect Legacy.encode("# A comment.\n\nt: ∀ a : Nat, ∃ _b : Nat, a + 1 = _b\r\nu: ¬Nat") == """
+    nameless 1
+    0 const Nat
+    1 var 1
+    2 num 1
+    3 add 1 2
+    4 var 0
+    5 eq 3 4
+    6 exists _ 0 5
+    7 forall a 0 6
+    8 not 0
+    theorem t 7
+    theorem u 8
+    end
+
+    """
+}
+
+test "operators group by their levels, and a binder reaches as far as it can" {
+  (plain, explicit) = each(
+    ("a - b - c", "(a - b) - c"),
+    ("a → b → c", "a → (b → c)"),
+    ("a ↔ b → c ∨ d ∧ ¬e = f", "a ↔ (b → (c ∨ (d ∧ (¬(e = f)))))"),
+    ("-a ^ b * c + d < e", "(((-(a ^ b)) * c) + d) < e"),
+    ("f x y ∘ g 2", "((f x) y) ∘ (g 2)"),
+    ("f -x", "f - x"),
+    ("a * ¬b + c ∧ d", "(a * (¬(b + c))) ∧ d"),
+    ("a ∧ ∀ x : S → T, b ↔ x", "a ∧ (∀ x : (S → T), (b ↔ x))"),
+    ("λ α : Type, λ x y : α, x", "λ α : Type, (λ x : α, (λ y : α, x))"),
+  )
+  expect Legacy.encode("t: {plain}") == Legacy.encode("t: {explicit}")
+}
+
+test "a name means its innermost binder, and is a constant outside them all" {
+  expect Legacy.encode("t: (∀ x : x, ∀ x : x, x) x") == """
+    nameless 1
+    0 const x
+    1 var 0
+    2 forall x 1 1
+    3 forall x 0 2
+    4 apply 3 0
+    theorem t 4
+    end
+
+    """
+}
+
+test "a line that doesn't parse is refused" {
+  (line, message) = each(
+    ("a = b", "expected a theorem's name and a colon"),
+    ("t:", "expected an expression before the end of the line"),
+    ("t: a + * b", "expected an expression, not '*'"),
+    ("t: (a", "expected ')' before the end of the line"),
+    ("t: a)", "expected an operator, not ')'"),
+    ("t: f λ x : S, x", "expected an operator, not 'λ'"),
+    ("t: a = b < c", "'<' after '=' needs parentheses"),
+    ("t: ∀ : S, a", "expected a variable's name, not ':'"),
+    ("t: ∀ x, a", "expected ':', not ','"),
+    ("t: ∀ x : S", "expected ',' before the end of the line"),
+    ("t: _0", "nothing introduces _0"),
+    ("t: ∀ x y : F (∀ z : S, z), x", "variables can't share a sort that has a binder in it"),
+  )
+  _ = Legacy.encode("fine: a\n{line}") catch e {
+    expect e == BadLine { line: 2, message }
+    return
+  }
+
+  panic("{line} was accepted")
+}
