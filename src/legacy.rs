@@ -12,3 +12,7 @@ fn bad_line(error: legacy::Error) -> stet::BadLine {
 pub fn encode(source: &str) -> Result<String> {
     Ok(legacy::encode(source).map_err(bad_line)?.to_string())
 }
+
+pub fn numbered_catalog(archive: &str) -> Result<String> {
+    Ok(legacy::numbered_catalog(&legacy::Archive::load(archive).map_err(bad_line)?))
+}

@@ -68,3 +68,16 @@ test "a line that doesn't parse is refused" {
 
   panic("{line} was accepted")
 }
+
+test "the old reader numbers the variables, and the encoder reads that back" {
+  ugly = "t: ∀ _0 : (Set Nat), (∃ _1 : Nat, ((¬(_1 ∈ _0)) ∧ ((f _1) = (1 + (-2)))))\n"
+  archive = Legacy.encode("t: ∀ A : Set Nat, ∃ n : Nat, ¬n ∈ A ∧ f n = 1 + -2")
+  expect Legacy.numbered_catalog(archive) == ugly
+  expect Legacy.numbered_catalog(Legacy.encode(ugly)) == ugly
+}
+
+test "the old reader refuses a damaged archive" {
+  expect Legacy.numbered_catalog("t: a") fails BadLine { line: 1, .. }
+  expect Legacy.numbered_catalog("nameless 1\n0 not 0\nend") fails BadLine { line: 2, .. }
+  expect Legacy.numbered_catalog("nameless 1\n0 num 1\ntheorem t 0") fails BadLine { line: 3, .. }
+}

@@ -4,10 +4,12 @@
 
 mod archive;
 mod encoder;
+mod reader;
 mod syntax;
 
 pub use archive::Archive;
 pub use encoder::encode;
+pub use reader::numbered_catalog;
 
 /// What's wrong with a file, and on which line, counted from 1.
 #[derive(Debug)]
