@@ -1,0 +1,136 @@
+// Reads an archive, and expands its shared subexpressions. README.md describes the format.
+import ./syntax { Binder, Infix, Prefix, is_name, is_numeral }
+import ./term { Term }
+
+// A Term whose parts are the numbers of earlier nodes.
+type Node =
+  | variable(Size)
+  | constant(Text)
+  | numeral(Text)
+  | prefix(Prefix, Size)
+  | infix(Infix, Size, Size)
+  | binder(kind: Binder, hint: Text?, sort: Size, body: Size)
+
+pub type Theorem { pub readonly name: Text, root: Size }
+pub type Archive { nodes: List<Node> = [], pub readonly theorems: List<Theorem> = [] }
+
+pub table Flaw | message: Str {
+  no_header    | "an archive begins with 'nameless 1'"
+  no_end       | "there's no 'end', so the archive may have been cut short"
+  after_end    | "there's more after 'end'"
+  unknown_line | "expected the next node's number, 'theorem' or 'end'"
+  unknown_node | "no kind of node has this name and this many parts"
+  bad_name     | "a name is a letter, and then any letters, digits, _ or '"
+  bad_number   | "expected a number"
+  not_earlier  | "expected the number of an earlier node"
+}
+
+pub data Damaged { line: Int, flaw: Flaw }
+
+pub fn parse(text: Str) -> Archive {
+  var archive = Archive {}, has_begun = false, has_ended = false
+  lines = text.lines()
+  for index, line in lines {
+    words = line.words().list()
+    if words.is_empty() or words[0].starts_with("#") { continue }
+    if has_ended { fail Damaged { line: index + 1, flaw: :after_end } }
+    if not has_begun {
+      if words is not ["nameless", "1"] { fail Damaged { line: index + 1, flaw: :no_header } }
+      has_begun = true
+    } else if words is ["end"] {
+      has_ended = true
+    } else {
+      archive.add_line(words) catch flaw { fail Damaged { line: index + 1, flaw } }
+    }
+  }
+
+  if not has_begun { fail Damaged { line: 1, flaw: :no_header } }
+  if not has_ended { fail Damaged { line: lines.size, flaw: :no_end } }
+  archive
+}
+
+fn Archive.add_line(edit self, words: [Str]) {
+  match words {
+    ["theorem", name, root] => {
+      theorem = Theorem { name: parse_name(name), root: @earlier(root) }
+      @theorems.push(theorem)
+    }
+    [number, ..] if number.parse_digits(10) == @nodes.size => {
+      node = @parse_node(words[1..])
+      @nodes.push(node)
+    }
+    else => fail Flaw.unknown_line
+  }
+}
+
+fn Archive.parse_node(self, words: [Str]) -> Node {
+  match words {
+    ["var", index] => :variable(parse_size(index) else fail Flaw.bad_number)
+    ["const", name] => :constant(parse_name(name))
+    ["num", digits] => if is_numeral(digits) { :numeral(digits) } else { fail Flaw.bad_number }
+    [word, operand] => {
+      operator = Prefix.all.first_where(known => known.word == word) else fail Flaw.unknown_node
+      :prefix(operator, @earlier(operand))
+    }
+    [word, left, right] => {
+      operator = Infix.all.first_where(known => known.word == word) else fail Flaw.unknown_node
+      :infix(operator, @earlier(left), @earlier(right))
+    }
+    [word, name, sort, body] => {
+      kind = Binder.from_name(word) else fail Flaw.unknown_node
+      hint: Text? = if name == "_" { none } else { parse_name(name) }
+      :binder(kind, hint, @earlier(sort), @earlier(body))
+    }
+    else => fail Flaw.unknown_node
+  }
+}
+
+fn parse_name(word: Str) -> Text {
+  if is_name(word) { word } else { fail Flaw.bad_name }
+}
+
+fn parse_size(word: Str) -> Size? { Size.of(try word.parse_digits(10)) }
+
+// A node can only refer to those before it, which rules out a cycle.
+fn Archive.earlier(self, word: Str) -> Size {
+  if parse_size(word) is some(number) and number < @nodes.size { return number }
+  fail Flaw.not_earlier
+}
+
+// Expanding, naming and printing all recurse, so this keeps them within the stack.
+pub const deepest = 4096
+
+pub type Unexpandable = loose_variable | too_large | too_deep
+
+// A few dozen nodes can stand for more symbols than would fit in any memory, hence `max_symbols`.
+pub fn Archive.expand(self, theorem: Theorem, max_symbols: Size) -> Term {
+  var symbols_left = max_symbols
+  @expand_node(theorem.root, 0, edit symbols_left) catch TooDeep(_) { fail Unexpandable.too_deep }
+}
+
+// `binders` is how many are around this use of the node. Another use may have fewer.
+fn Archive.expand_node(self, number: Size, binders: Size, edit symbols_left: Size) -> Term {
+  max_depth deepest
+
+  if symbols_left == 0 { fail Unexpandable.too_large }
+  symbols_left -= 1
+  match @nodes[number] {
+    :variable(index) if index < binders => :variable(index)
+    :variable(_) => fail Unexpandable.loose_variable
+    :constant(name) => :constant(name)
+    :numeral(digits) => :numeral(digits)
+    :prefix(operator, operand) =>
+      :prefix(operator, @expand_node(operand, binders, edit symbols_left))
+    :infix(operator, left, right) => :infix(
+      operator,
+      @expand_node(left, binders, edit symbols_left),
+      @expand_node(right, binders, edit symbols_left),
+    )
+    :binder(kind, hint, sort, body) => :binder(
+      kind,
+      hint,
+      @expand_node(sort, binders, edit symbols_left),
+      @expand_node(body, binders + 1, edit symbols_left),
+    )
+  }
+}
