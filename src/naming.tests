@@ -1,0 +1,44 @@
+import ./statements { term_of }
+
+fn binder_names(named: Named) -> List<Text> {
+  match named {
+    :name(_) | :numeral(_) => []
+    :prefix(_, operand) => binder_names(operand)
+    :infix(_, left, right) => binder_names(left) + binder_names(right)
+    :binder(_, name, sort, body) => [name] + binder_names(sort) + binder_names(body)
+  }
+}
+
+// Returns the names that the statement's binders get, from left to right.
+fn names(statement: Str) -> Text { binder_names(choose_names(term_of(statement))).join(" ") }
+
+test "a variable with no hint gets its sort's first free letter" {
+  expect names("∀ _a _b : Nat, ∀ _c : Real, ∀ _d _e : Int, ∀ _f : Nat, 0") == "n m x i j k"
+  expect names("∀ _a : Type, ∀ _b _c : _a, _b = _c") == "α x y"
+  expect names("∀ _a _b _c _d _e : Nat, 0") == "n m k n1 n2"
+  expect names("(∀ _a : Nat, 0) ∧ ∀ _a : Nat, 0") == "n n"
+}
+
+test "a made-up name avoids every constant and hint in the statement" {
+  expect names("∀ _a : Nat, _a = n") == "m"
+  expect names("∀ _a : Set A, 0") == "B"
+  expect names("∀ _a : Nat, ∀ n : Nat, _a < n") == "m n"
+  expect names("∀ _a : Group, ∀ g1 : Group, _a = g g1 g2") == "g3 g1"
+}
+
+test "a hint is kept if what it hides isn't needed in its scope" {
+  expect names("∀ x : Nat, P x → ∀ x : Nat, Q x") == "x x"
+  expect names("(∀ e : Real, P e) ∧ P e") == "e"
+  expect names("∀ x : Type, ∀ x : x, P x") == "x x"
+}
+
+test "a hint gives way to a variable or a constant that's needed" {
+  expect names("∀ x : Real, ∃ x_2 : Real, x < x_2") == "x y"
+  expect names("∀ e_2 : Real, e_2 < e") == "x"
+  expect names("∀ x : Real, ∀ x_2 : Real, ∀ k : Fin x, 0") == "x y k"
+  expect names("∀ Nat_2 : Type, ∀ n : Nat, 0") == "α n"
+}
+
+test "a hint that gave way leaves its name to an inner one" {
+  expect names("∀ e_2 : Real, P e ∧ ∀ e_3 : Real, e_2 < e_3") == "x e"
+}
