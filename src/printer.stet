@@ -1,0 +1,84 @@
+// Writes a statement with as few parentheses as the grammar allows.
+import ./naming { Named }
+import ./syntax { Infix }
+
+// Where an expression stands. It needs a level of at least `lowest`, and the operator that comes
+// after it has the level `next`. That's none if a bracket, a comma or the end comes first.
+data Place { lowest: Int, next: Int? }
+
+const alone = Place { lowest: 0, next: none }
+
+pub fn print(statement: Named) -> Text {
+  var text = ""
+  write(statement, alone, edit text)
+  text
+}
+
+// A prefix operator or a binder can begin any operand but an argument. It only needs parentheses to
+// keep it from taking in what comes after it, as in `p ∧ (∀ x : S, q) ∨ r`.
+fn needs_parentheses(named: Named, place: Place) -> Bool {
+  is_argument = place.lowest > Infix.apply.level
+  match named {
+    :name(_) | :numeral(_) => false
+    :infix(operator, _, _) => operator.level < place.lowest
+    :prefix(operator, _) => is_argument or (place.next is some(next) and next > operator.level)
+    :binder(_, _, _, _) => is_argument or place.next is not none
+  }
+}
+
+fn write(named: Named, place: Place, edit text: Text) {
+  is_enclosed = needs_parentheses(named, place)
+  next = if is_enclosed { none } else { place.next }
+  if is_enclosed { text.add("(") }
+  match named {
+    :name(word) | :numeral(word) => text.add(word)
+    :prefix(operator, operand) => {
+      text.add(operator.symbol)
+      write(operand, Place { lowest: operator.level, next }, edit text)
+    }
+    :infix(operator, left, right) => {
+      level = operator.level
+      left_lowest = if operator.grouping == :left { level } else { level + 1 }
+      right_lowest = if operator.grouping == :right { level } else { level + 1 }
+      write(left, Place { lowest: left_lowest, next: level }, edit text)
+      text.add(operator.symbol)
+      write(right, Place { lowest: right_lowest, next }, edit text)
+    }
+    :binder(kind, _, _, _) => {
+      text.add(kind.symbol)
+      write_variables(named, edit text)
+    }
+  }
+
+  if is_enclosed { text.add(")") }
+}
+
+// Writes a binder from its variable on, and joins `∀ x : S, ∀ y : S,` into `∀ x y : S,`.
+fn write_variables(binder: Named, edit text: Text) {
+  :binder(kind, name, sort, body) = binder else panic("only a binder has variables")
+  text.add(" {name}")
+  if body is :binder(next_kind, next_name, next_sort, _)
+      and next_kind == kind
+      and next_name != name
+      and is_shareable(sort, name)
+      and next_sort == sort {
+    return write_variables(body, edit text)
+  }
+
+  text.add(" : ")
+  write(sort, alone, edit text)
+  text.add(", ")
+  write(body, alone, edit text)
+}
+
+// The encoder doesn't let variables share a sort that has a binder. One that mentions `variable`
+// would mean something else after it, which a reader could miss.
+fn is_shareable(sort: Named, variable: Str) -> Bool {
+  match sort {
+    :name(name) => name != variable
+    :numeral(_) => true
+    :prefix(_, operand) => is_shareable(operand, variable)
+    :infix(_, left, right) => is_shareable(left, variable) and is_shareable(right, variable)
+    :binder(_, _, _, _) => false
+  }
+}

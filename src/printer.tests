@@ -1,0 +1,48 @@
+import ./naming { choose_names }
+import ./statements { term_of }
+
+fn reprinted(statement: Str) -> Text { print(choose_names(term_of(statement))) }
+
+test "parentheses that aren't needed are dropped" {
+  (written, expected) = each(
+    ("((a - b) - c) = (d * (e ^ (f ^ 2)))", "a - b - c = d * e ^ f ^ 2"),
+    ("(a ∧ b) → (c → (¬(x ∈ (A ∪ B))))", "a ∧ b → c → ¬x ∈ A ∪ B"),
+    ("((f x) y) + (-(g 1))", "f x y + -g 1"),
+    ("(2 ^ (-n)) * (-m)", "2 ^ -n * -m"),
+    ("p = (¬q)", "p = ¬q"),
+    ("p ∧ (∀ x : (S → T), (q ∨ r))", "p ∧ ∀ x : S → T, q ∨ r"),
+    ("(p ∧ (∀ x : S, q)) ∨ r", "p ∧ (∀ x : S, q) ∨ r"),
+    ("(¬(¬(∃ x : S, q))) ∧ r", "¬¬(∃ x : S, q) ∧ r"),
+  )
+  expect reprinted(written) == expected
+}
+
+test "parentheses that are needed stay" {
+  statement = each(
+    "a + (b + c)",
+    "(a → b) → c",
+    "(a = b) = (c < d)",
+    "(a ↔ b) ↔ c",
+    "(-a) ^ 2",
+    "(¬p) = q",
+    "-(a * b)",
+    "f (g x) (-1) (λ x : S, x)",
+    "(λ x : S, x) a",
+    "(f ∘ g) x",
+  )
+  expect reprinted(statement) == statement
+}
+
+test "variables of one binder and sort are listed together" {
+  expect reprinted("∀ α : Type, ∀ x : α, ∀ y : α, ∀ z : α, ∃ w : α, P")
+    == "∀ α : Type, ∀ x y z : α, ∃ w : α, P"
+}
+
+test "variables stay apart where a list would be misread" {
+  statement = each(
+    "∀ x : x, ∀ y : x, P",
+    "∀ x : S, ∀ x : S, P x",
+    "∀ f : ∀ n : Nat, Fin n, ∀ g : ∀ n : Nat, Fin n, f = g",
+  )
+  expect reprinted(statement) == statement
+}
