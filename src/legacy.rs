@@ -16,3 +16,15 @@ pub fn encode(source: &str) -> Result<String> {
 pub fn numbered_catalog(archive: &str) -> Result<String> {
     Ok(legacy::numbered_catalog(&legacy::Archive::load(archive).map_err(bad_line)?))
 }
+
+pub struct Checker(legacy::Checker);
+
+impl Checker {
+    pub fn open(archive: &str) -> Result<Checker> {
+        Ok(Checker(legacy::Checker::new(legacy::Archive::load(archive).map_err(bad_line)?)))
+    }
+
+    pub fn confirms(&self, position: usize, entry: &str) -> bool {
+        self.0.confirms(position, entry)
+    }
+}

@@ -81,3 +81,37 @@ test "the old reader refuses a damaged archive" {
   expect Legacy.numbered_catalog("nameless 1\n0 not 0\nend") fails BadLine { line: 2, .. }
   expect Legacy.numbered_catalog("nameless 1\n0 num 1\ntheorem t 0") fails BadLine { line: 3, .. }
 }
+
+const two_theorems = "t: ∀ a b : Nat, a < b + c\nu: ∀ a b : Nat, b < a + c"
+
+test "the checker allows other names and spare parentheses" {
+  checker = Checker.open(Legacy.encode(two_theorems))
+  expect checker.confirms(0, "t: ∀ n : Nat, ∀ _1 : Nat, (n < (_1 + c))")
+  expect checker.confirms(1, "u: ∀ b a : Nat, a < b + c")
+}
+
+test "the checker refuses any other change" {
+  checker = Checker.open(Legacy.encode(two_theorems))
+  expect not checker.confirms(2, "t: ∀ a b : Nat, a < b + c")
+  expect not checker.confirms(
+    0,
+    each(
+      "u: ∀ a b : Nat, a < b + c",
+      "t: ∀ a b : Nat, b < a + c",
+      "t: ∀ a a : Nat, a < a + c",
+      "t: ∀ a c : Nat, a < c + c",
+      "t: ∀ a b : Int, a < b + c",
+      "t: ∃ a b : Nat, a < b + c",
+      "t: ∀ a b : Nat, a ≤ b + c",
+      "t: ∀ a b : Nat, (a < b) + c",
+      "t: ∀ a b : Nat, a < b + c)",
+      "t: c",
+      "",
+    ),
+  )
+}
+
+test "the checker doesn't mind a node that's stored twice" {
+  checker = Checker.open("nameless 1\n0 num 1\n1 num 1\n2 eq 0 1\ntheorem t 2\nend")
+  expect checker.confirms(0, "t: 1 = 1")
+}

@@ -3,11 +3,13 @@
 //! Nothing here recurses, so no statement is too deep for the stack.
 
 mod archive;
+mod checker;
 mod encoder;
 mod reader;
 mod syntax;
 
 pub use archive::Archive;
+pub use checker::Checker;
 pub use encoder::encode;
 pub use reader::numbered_catalog;
 
