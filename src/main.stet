@@ -1,56 +1,59 @@
-// theorems encode FILE
+// theorems catalog ARCHIVE [--max-symbols N]
+// theorems encode SOURCE
 import cli
 import io
 import system
-import ./legacy { Legacy }
+import ./archive
+import ./catalog
+import ./legacy { Checker, Legacy }
 
 // Reads and writes archives of nameless theorems.
 data Options { command: Command }
 
 type Command =
-  | encode(source: cli.FileOrDash)  // turn lines of `name: statement` into an archive
+  | catalog(archive: cli.FileOrDash, Limits)  // print an archive's theorems with readable names
+  | encode(source: cli.FileOrDash)            // turn lines of `name: statement` into an archive
+
+data Limits {
+  max_symbols: Size = 1_000_000,  // leave out a statement that expands to more than this
+}
 
 Options is cli.Cli { command as "COMMAND" }
+Limits is cli.Cli { max_symbols as "--max-symbols N" }
 
-// The ways that a run can end early. Each one holds the message for the user.
-type Failure = bad_input(Text) | lost_output(Text)
+type BadInput { message: Text }
+
+fn bad_line(file: cli.FileOrDash, line: Int, message: Str) -> BadInput {
+  BadInput { message: "{file}:{line}: {message}" }
+}
 
 fn read_text(file: cli.FileOrDash) -> Text {
-  bytes = io.reader_or_stdin(file.path()).read_all() catch e { fail Failure.bad_input("{e}") }
-  bytes.into_text() else fail Failure.bad_input("{file}: it isn't UTF-8 text")
+  bytes = io.reader_or_stdin(file.path()).read_all() catch e { fail BadInput { message: "{e}" } }
+  bytes.into_text() else fail BadInput { message: "{file}: it isn't UTF-8 text" }
 }
 
-fn bad_line(file: cli.FileOrDash, line: Int, message: Str) -> Failure {
-  :bad_input("{file}:{line}: {message}")
+fn print_catalog(file: cli.FileOrDash, limits: Limits) -> u8 {
+  text = read_text(file)
+  stored = archive.parse(text) catch e { fail bad_line(file, e.line, e.flaw.message) }
+  checker = Checker.open(text) catch e { fail bad_line(file, e.line, e.message) }
+  if catalog.print(stored, checker, limits.max_symbols) { 0 } else { 1 }
 }
 
-fn write(text: Str) {
-  io.write_stdout(text) catch e { fail Failure.lost_output("the output is incomplete: {e}") }
-}
-
-fn encode(source: cli.FileOrDash) -> u8 {
+fn print_archive(source: cli.FileOrDash) -> u8 {
   text = read_text(source)
-  archive = Legacy.encode(text) catch e { fail bad_line(source, e.line, e.message) }
-  write(archive)
+  encoded = Legacy.encode(text) catch e { fail bad_line(source, e.line, e.message) }
+  Console.print(encoded.trim_suffix("\n"))
   0
-}
-
-fn report(exit_code: u8, message: Str) -> u8 {
-  io.report(exit_code, "theorems: {system.unquoted_line(message)}")
 }
 
 fn run(command: Command) -> u8 {
   match command {
-    :encode(source) => encode(source)
+    :catalog(file, limits) => print_catalog(file, limits)
+    :encode(source) => print_archive(source)
   }
 }
 
 fn main() -> u8 {
   options = cli.read<Options>("theorems") catch e { return cli.report(e) }
-  run(options.command) catch failure {
-    match failure {
-      :bad_input(message) => report(2, message)
-      :lost_output(message) => report(3, message)
-    }
-  }
+  run(options.command) catch e { io.report(2, "theorems: {system.unquoted_line(e.message)}") }
 }

@@ -25,3 +25,58 @@ test "a file that can't be read is refused" with scenarios {
     expect run_command("encode missing") == refusal("\"missing\": no such file or folder")
   })
 }
+
+// The first statement has a hint that clashes, and the second a variable with no binder.
+const mixed = """
+  nameless 1
+  0 const Nat
+  1 var 1
+  2 var 0
+  3 lt 1 2
+  4 exists n 0 3
+  5 forall n 0 4
+  6 eq 0 0
+  theorem unbounded 5
+  theorem loose 4
+  theorem small 6
+  end
+  """
+
+const loose_report = "theorems: loose is left out: it has a variable that nothing introduces\n"
+
+test "catalog prints what encode stored" with scenarios {
+  with_tool(() => {
+    source = "comm: ∀ _a : Nat, ∀ _b : Nat, (_a + _b) = (_b + _a)\nsquare: ∀ t : Real, 0 ≤ (t ^ 2)"
+    write_file("archive", run_command("encode -", input: source).stdout)
+    expect run_command("catalog archive") == CommandResult {
+      stdout: "comm: ∀ n m : Nat, n + m = m + n\nsquare: ∀ t : Real, 0 ≤ t ^ 2\n",
+    }
+
+    expect run_command("catalog -", input: "nameless 1\nend\n") == CommandResult {}
+  })
+}
+
+test "a theorem that can't be printed is reported, and the rest are printed" with scenarios {
+  with_tool(() => {
+    expect run_command("catalog -", input: mixed) == CommandResult {
+      exit_code: 1,
+      stdout: "unbounded: ∀ n : Nat, ∃ m : Nat, n < m\nsmall: Nat = Nat\n",
+      stderr: loose_report,
+    }
+
+    expect run_command("catalog - --max-symbols 6", input: mixed) == CommandResult {
+      exit_code: 1,
+      stdout: "small: Nat = Nat\n",
+      stderr: "theorems: unbounded is left out: it has more than 6 symbols (see --max-symbols)\n"
+        + loose_report,
+    }
+  })
+}
+
+test "nothing is printed from a damaged archive" with scenarios {
+  with_tool(() => {
+    write_file("archive", mixed.replace("small 6", "small 7"))
+    expect run_command("catalog archive")
+      == refusal("archive:11: expected the number of an earlier node")
+  })
+}

@@ -1,0 +1,47 @@
+// Prints an archive's theorems, each one only after the Rust encoder has confirmed it.
+import system
+import ./archive { Archive, Theorem }
+import ./legacy { Checker }
+import ./naming
+import ./printer
+
+// Returns whether every theorem was printed. One that can't be is reported, and the rest go on.
+pub fn print(stored: Archive, checker: Checker, max_symbols: Size) -> Bool {
+  var is_complete = true
+  for position, theorem in stored.theorems {
+    entry = readable_entry(stored, theorem, max_symbols) catch problem {
+      report_left_out(theorem, explain(problem, max_symbols))
+      is_complete = false
+      continue
+    }
+
+    if checker.confirms(position, entry) {
+      Console.print(entry)
+    } else {
+      report_left_out(
+        theorem,
+        "its readable form doesn't encode back to it, which is a bug in this program",
+      )
+      is_complete = false
+    }
+  }
+
+  is_complete
+}
+
+fn readable_entry(stored: Archive, theorem: Theorem, max_symbols: Size) -> Text {
+  statement = naming.choose_names(stored.expand(theorem, max_symbols))
+  "{theorem.name}: {printer.print(statement)}"
+}
+
+fn explain(problem: archive.Unexpandable, max_symbols: Size) -> Text {
+  match problem {
+    :loose_variable => "it has a variable that nothing introduces"
+    :too_large => "it has more than {max_symbols.with_commas()} symbols (see --max-symbols)"
+    :too_deep => "it's more than {archive.deepest.with_commas()} levels deep"
+  }
+}
+
+fn report_left_out(theorem: Theorem, reason: Str) {
+  Log.line("theorems: {system.unquoted_line("{theorem.name} is left out: {reason}")}")
+}
