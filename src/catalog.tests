@@ -1,5 +1,8 @@
+import random
 import system { FakeLog, FakeStdout }
 import ./legacy { Legacy }
+import ./statements { random_archive }
+import ./syntax
 
 with Log = FakeLog.new(), Stdout, Console = FakeStdout.new()
 
@@ -10,4 +13,134 @@ test "a statement that the encoder doesn't confirm isn't printed" {
   expect Stdout.out == "u: c\n"
   expect Log.lines is [line]
     and line.contains("t is left out: its readable form doesn't encode back")
+}
+
+fn entry_of(text: Str) -> Text {
+  stored = archive.parse(text)
+  readable_entry(stored, stored.theorems[0], 1000)
+}
+
+test "a printed statement encodes back, and the old reader sees no change in it" (seed: u64) {
+  var rng = random.new(seed)
+  for operators in 0..40 {
+    text = random_archive(edit rng, operators)
+    entry = entry_of(text)
+    expect Checker.open(text).confirms(0, entry)
+
+    encoded = Legacy.encode(entry)
+    expect Legacy.numbered_catalog(encoded) == Legacy.numbered_catalog(text)
+
+    // Now every name is a hint that causes no clash, so all of them stay.
+    expect entry_of(encoded) == entry
+  }
+}
+
+// Returns the text once for each choice of which pairs of parentheses to keep.
+fn every_bracketing(text: Str) -> List<Text> {
+  var versions = List<Text>()
+  for choice in 0..(1 << text.count("(")) {
+    var version = "", open = List<Bool>(), pairs = 0
+    for c in text.chars {
+      var is_kept = true
+      if c == '(' {
+        is_kept = ((choice >> pairs) & 1) == 1
+        open.push(is_kept)
+        pairs += 1
+      } else if c == ')' {
+        is_kept = open.pop() else panic("the parentheses are balanced")
+      }
+
+      if is_kept { version.push_char(c) }
+    }
+
+    versions.push(version)
+  }
+
+  versions
+}
+
+// The old reader writes every parenthesis, and the encoder says which choices of them will do.
+fn expect_fewest_parentheses(text: Str) {
+  checker = Checker.open(text)
+  entry = entry_of(text)
+  expect every_bracketing(entry).filter(version => checker.confirms(0, version)) == [entry]
+  for version in every_bracketing(Legacy.numbered_catalog(text)) {
+    if checker.confirms(0, version) { expect entry.count("(") <= version.count("(") }
+  }
+}
+
+test "no way of writing a statement has fewer parentheses" (seed: u64) {
+  var rng = random.new(seed)
+  for operators in 3..9 {
+    expect_fewest_parentheses(random_archive(edit rng, operators))
+  }
+}
+
+// Each has a place for one operand.
+fn every_context() -> List<Text> {
+  var contexts: List<Text> = ["¬?", "-?", "∀ x : ?, a", "λ x : S, ?"]
+  for operator in syntax.Infix.all {
+    contexts.push("?{operator.symbol}a")
+    contexts.push("a{operator.symbol}?")
+  }
+
+  contexts
+}
+
+test "every operator inside every other has the fewest parentheses" {
+  for outer in every_context() {
+    for inner in every_context() {
+      for operand in ["b", "(¬b)", "(-b)", "(∃ y : S, y)"] {
+        statement = outer.replace("?", "({inner.replace("?", operand)})")
+        expect_fewest_parentheses(Legacy.encode("t: {statement}"))
+      }
+    }
+  }
+}
+
+// The words of an archive, and some that come close.
+const words: List<Text> = [
+  "0",
+  "1",
+  "2",
+  "7",
+  "+1",
+  "01",
+  "_",
+  "_0",
+  "x",
+  "λ",
+  "var",
+  "const",
+  "num",
+  "neg",
+  "apply",
+  "forall",
+  "theorem",
+  "end",
+  "#",
+  "\n",
+  "\r",
+  "\x0b",
+  "\u{a0}",
+  "",
+]
+
+test "a damaged archive is refused, or both readers agree on it" (seed: u64) {
+  var rng = random.new(seed)
+  for _ in 0..50 {
+    var parts = random_archive(edit rng, 4).replace("\n", " \n ").split(' ').map(part => "{part}")
+    parts[rng.below(parts.size)] = words[rng.below(words.size)]
+    text = parts.join(" ")
+    stored = archive.parse(text) catch _ { continue }
+    checker = Checker.open(text)
+    for position, theorem in stored.theorems {
+      entry = readable_entry(stored, theorem, 1000) catch problem {
+        expect problem == :loose_variable and Legacy.numbered_catalog(text).contains("_?")
+        continue
+      }
+
+      expect checker.confirms(position, entry)
+    }
+  }
 }

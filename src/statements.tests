@@ -1,6 +1,8 @@
 // Helpers that make statements for the other tests.
+import random
 import ./archive
 import ./legacy { Legacy }
+import ./syntax { Binder, Infix, Prefix }
 import ./term { Term }
 
 // Encodes a statement with the Rust encoder. That can't make hints that clash, so here a variable
@@ -8,4 +10,52 @@ import ./term { Term }
 pub fn term_of(statement: Str) -> Term {
   stored = archive.parse(Legacy.encode("t: {statement}").replace("_2 ", " ").replace("_3 ", " "))
   stored.expand(stored.theorems[0], 1_000_000)
+}
+
+// Hints and constants come from these few names, which the program also makes up, so they clash.
+const names: List<Text> = ["n", "m", "x", "n1", "Nat", "α"]
+
+// Returns an archive of one theorem, `t`, that has `operators` operators and binders.
+pub fn random_archive(edit rng: random.Rng, operators: Int) -> Text {
+  var nodes = Map<Text, Int>()
+  root = add_random_node(edit rng, operators, 0, edit nodes)
+  lines = nodes.map((node, number) => "{number} {node}\n")
+  "nameless 1\n{lines.join("")}theorem t {root}\nend\n"
+}
+
+fn add_random_node(
+  edit rng: random.Rng,
+  operators: Int,
+  binders: Int,
+  edit nodes: Map<Text, Int>,
+) -> Int {
+  name = names[rng.below(names.size)]
+  roll = rng.below(10)
+  node = if operators == 0 {
+    if roll < 6 and binders > 0 {
+      "var {rng.below(binders)}"
+    } else if roll < 9 {
+      "const {name}"
+    } else {
+      "num 2"
+    }
+  } else if roll < 2 {
+    operand = add_random_node(edit rng, operators - 1, binders, edit nodes)
+    "{Prefix.all[rng.below(Prefix.all.size)].word} {operand}"
+  } else if roll < 6 {
+    on_left = rng.below(operators)
+    left = add_random_node(edit rng, on_left, binders, edit nodes)
+    right = add_random_node(edit rng, operators - 1 - on_left, binders, edit nodes)
+    operator = if roll == 2 { Infix.apply } else { Infix.all[rng.below(Infix.all.size)] }
+    "{operator.word} {left} {right}"
+  } else {
+    in_sort = if roll == 6 { rng.below(operators) } else { 0 }
+    sort = add_random_node(edit rng, in_sort, binders, edit nodes)
+    body = add_random_node(edit rng, operators - 1 - in_sort, binders + 1, edit nodes)
+    hint = if rng.below(3) == 0 { "_" } else { name[..] }
+    "{Binder.all[rng.below(Binder.all.size)].name} {hint} {sort} {body}"
+  }
+
+  count = nodes.size
+  nodes.get_or_insert(node, count)
 }
