@@ -1,0 +1,67 @@
+#!/usr/bin/env python3
+"""Runs the built program, $PROGRAM, on a long archive and on the largest statements it allows."""
+import os
+import subprocess
+import time
+
+DEEPEST = 4096
+
+
+def run(label, command, text):
+    start = time.monotonic()
+    done = subprocess.run(
+        [os.environ["PROGRAM"], command, "-"], input=text, capture_output=True, encoding="utf-8"
+    )
+    print(f"{label}, {command}: {time.monotonic() - start:.1f} s")
+    return done
+
+
+def expect_round_trip(label, source):
+    encoded = run(label, "encode", source)
+    assert (encoded.returncode, encoded.stderr) == (0, ""), encoded.stderr
+    printed = run(label, "catalog", encoded.stdout)
+    assert (printed.returncode, printed.stderr) == (0, ""), printed.stderr
+    assert printed.stdout == source, label
+
+
+def doubled(leaf, times):
+    """Returns a statement with 2 ** times leaves."""
+    text = f"{leaf} + {leaf}"
+    for _ in range(times - 1):
+        text = f"{text} + ({text})"
+    return text
+
+
+def archive_of(nodes):
+    lines = "".join(f"{number} {node}\n" for number, node in enumerate(nodes))
+    return f"nameless 1\n{lines}theorem t {len(nodes) - 1}\nend\n"
+
+
+line = "t{0}: ∀ a b : Nat, a < {0} → ∃ c : Nat, a * (b + c) = f{0} c\n"
+expect_round_trip("100,000 theorems", "".join(line.format(n) for n in range(100_000)))
+
+levels = DEEPEST - 1
+expect_round_trip("deep on the left", "t: a" + " + a" * levels + "\n")
+expect_round_trip("deep on the right", "t: " + "p → " * levels + "p\n")
+expect_round_trip("deep in prefixes", "t: " + "¬" * levels + "p\n")
+expect_round_trip("deep in sorts", "t: " + "∀ x : " * levels + "S" + ", x" * levels + "\n")
+
+variables = " ".join(f"x{n}" for n in range(4000))
+body = " ∧ ".join(doubled("x0", times) for times in (18, 17, 16, 15))
+expect_round_trip("4,000 hints over a huge body", f"t: ∀ {variables} : Nat, {body}\n")
+
+# 4,000 binders around nearly 200,000 more, none of which has a hint.
+nodes = ["const Nat", "var 0", "lambda _ 0 1"] + [f"add {n} {n}" for n in range(2, 19)]
+nodes += ["add 19 18"]
+nodes += [f"forall _ 0 {n}" for n in range(20, 4020)]
+printed = run("200,000 made-up names", "catalog", archive_of(nodes))
+assert (printed.returncode, printed.stderr) == (0, ""), printed.stderr
+assert printed.stdout.startswith("t: ∀ n m k n1 n2 ")
+
+for label, nodes, reason in [
+    ("2^200 symbols", ["num 1"] + [f"add {n} {n}" for n in range(200)], "has more than 1,000,000"),
+    ("a million levels", ["num 1"] + [f"neg {n}" for n in range(1_000_000)], "4,096 levels deep"),
+]:
+    refused = run(label, "catalog", archive_of(nodes))
+    assert (refused.returncode, refused.stdout) == (1, ""), label
+    assert reason in refused.stderr, refused.stderr
