@@ -1,6 +1,8 @@
 // Chooses a name for each variable of a nameless statement.
 //
 // A `scope` has the names of the binders around a term, with the innermost last.
+part proofs/naming
+
 import ./letters
 import ./syntax { Binder, Infix, Prefix }
 import ./term { Term }
@@ -13,17 +15,91 @@ pub type Named =
   | infix(Infix, Named, Named)
   | binder(kind: Binder, name: Text, sort: Named, body: Named)
 
+// Whether `named` stands for `term`, when each name is read as the innermost binder that has it, or
+// as a constant if none does.
+spec fn means(named: Named, scope: [Text], term: Term) -> Bool {
+  match term {
+    :variable(index) => named is :name(name) and is_innermost(scope, scope.size - 1 - index, name)
+    :constant(constant) => named is :name(name) and name == constant and not scope.has(name)
+    :numeral(digits) => named is :numeral(written) and written == digits
+    :prefix(operator, operand) => named is :prefix(written, named_operand)
+      and written == operator
+      and means(named_operand, scope, operand)
+    :infix(operator, left, right) => named is :infix(written, named_left, named_right)
+      and written == operator
+      and means(named_left, scope, left)
+      and means(named_right, scope, right)
+    :binder(kind, _, sort, body) => named is :binder(written, name, named_sort, named_body)
+      and written == kind
+      and means(named_sort, scope, sort)
+      and means(named_body, scope + [name], body)
+  }
+}
+
+spec fn is_innermost(scope: [Text], at: Int, name: Text) -> Bool {
+  0 <= at < scope.size
+    and scope[at] == name
+    and every later in at + 1..scope.size { scope[later] != name }
+}
+
+// Whether each binder has its hint, unless there's no way at all to write its body under that name.
+// A name that isn't its binder's hint mustn't be one that a binder in its body asks for.
+spec fn keeps_hints(named: Named, scope: [Text], term: Term) -> Bool {
+  match term {
+    :variable(_) | :constant(_) | :numeral(_) => true
+    :prefix(_, operand) =>
+      named is :prefix(_, named_operand) and keeps_hints(named_operand, scope, operand)
+    :infix(_, left, right) => named is :infix(_, named_left, named_right)
+      and keeps_hints(named_left, scope, left)
+      and keeps_hints(named_right, scope, right)
+    :binder(_, hint, sort, body) => named is :binder(_, name, named_sort, named_body)
+      and (hint == name
+        or (not has_hint(body, name)
+          and (hint is not some(wanted) or is_unwritable(body, scope + [wanted]))))
+      and keeps_hints(named_sort, scope, sort)
+      and keeps_hints(named_body, scope + [name], body)
+  }
+}
+
+spec fn is_unwritable(term: Term, scope: [Text]) -> Bool {
+  every named: Named { not means(named, scope, term) }
+}
+
+spec fn has_hint(term: Term, name: Text) -> Bool {
+  match term {
+    :variable(_) | :constant(_) | :numeral(_) => false
+    :prefix(_, operand) => has_hint(operand, name)
+    :infix(_, left, right) => has_hint(left, name) or has_hint(right, name)
+    :binder(_, hint, sort, body) => hint == name or has_hint(sort, name) or has_hint(body, name)
+  }
+}
+
 // The names that come with a statement.
 data Given { constants: Set<Text> = Set(), hints: Set<Text> = Set() }
 
 // Every variable in the statement has to have a binder there.
 pub fn choose_names(statement: Term) -> Named {
+  // No name hides a variable or a constant that's needed inside its scope.
+  claim means(result, [], statement)
+
+  // The author's hint is kept whenever it causes no clash.
+  claim keeps_hints(result, [], statement)
+
   var given = Given {}, scope = List<Text>(), numbers = Map<Text, Int>()
   given.collect(statement)
+  proof nothing_hidden_at_first(statement, 0)
   name_term(statement, given, edit scope, edit numbers)
 }
 
 fn Given.collect(edit self, term: Term) {
+  claim every name: Text {
+    @constants.has(name) == ((old @constants).has(name) or has_constant(term, name))
+  }
+
+  claim every name: Text {
+    @hints.has(name) == ((old @hints).has(name) or has_hint(term, name))
+  }
+
   match term {
     :variable(_) | :numeral(_) => {}
     :constant(name) => @constants.add(name)
@@ -46,6 +122,10 @@ fn name_term(
   edit scope: List<Text>,
   edit numbers: Map<Text, Int>,
 ) -> Named {
+  proved require is_collected(term, given) and is_visible(term, scope, 0)
+  claim scope == old scope
+  claim means(result, old scope, term) and keeps_hints(result, old scope, term)
+
   match term {
     :variable(index) => :name(scope[scope.size - 1 - index])
     :constant(name) => :name(name)
@@ -65,6 +145,9 @@ fn name_term(
         make_up_name(sort, given, scope, edit numbers)
       }
 
+      proof unused_name_hides_nothing(name, body, scope, 1)
+      proof stays_visible(name, body, scope, 0)
+      proof if hint is some(wanted) { hiding_is_unwritable(wanted, body, scope) }
       scope.push(name)
       named_body = name_term(body, given, edit scope, edit numbers)
       _ = scope.pop()
@@ -76,12 +159,18 @@ fn name_term(
 // Returns whether a binder with this name would hide something that its body needs. Most names
 // aren't in use at all, and testing that first saves a search of the body.
 fn clashes(name: Text, body: Term, given: Given, scope: [Text]) -> Bool {
+  proved require is_collected(body, given)
+  claim result == hides(name, body, scope, 1)
+
+  proof unused_name_hides_nothing(name, body, scope, 1)
   is_in_use(name, given, scope) and would_hide(name, body, scope, 1)
 }
 
 // Returns whether `term` uses a constant, or a variable of `scope`, that's called `name`. There are
 // `depth` more binders between the scope and the term.
-fn would_hide(name: Str, term: Term, scope: [Text], depth: Size) -> Bool {
+fn would_hide(name: Text, term: Term, scope: [Text], depth: Size) -> Bool {
+  claim result == hides(name, term, scope, depth)
+
   match term {
     :variable(index) => index >= depth and scope[scope.size - 1 - (index - depth)] == name
     :constant(constant) => constant == name
@@ -97,6 +186,8 @@ fn would_hide(name: Str, term: Term, scope: [Text], depth: Size) -> Bool {
 // Returns the sort's first free letter, or else its first letter with a number. `numbers` has the
 // last number that each letter was given in this statement, so that none is tried twice.
 fn make_up_name(sort: Term, given: Given, scope: [Text], edit numbers: Map<Text, Int>) -> Text {
+  claim not given.hints.has(result) and not given.constants.has(result) and not scope.has(result)
+
   choices = letters.conventional(sort)
   for letter in choices {
     if is_free(letter, given, scope) { return letter }
