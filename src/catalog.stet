@@ -7,8 +7,24 @@ import ./printer
 
 // Returns whether every theorem was printed. One that can't be is reported, and the rest go on.
 pub fn print(stored: Archive, checker: Checker, max_symbols: Size) -> Bool {
+  // A line is printed only once the encoder has confirmed it as the theorem whose turn it is.
+  claim before Console.print(line) {
+    last Checker.confirms(_, position, confirmed) returned true
+      and confirmed == line
+      and position == Console.print.calls.size + report_left_out.calls.size
+  }
+
+  claim never uses Stdout except [Console.print]
+
+  // No theorem goes missing in silence.
+  claim Console.print.calls.size + report_left_out.calls.size == stored.theorems.size
+  claim result == (Console.print.calls.size == stored.theorems.size)
+
   var is_complete = true
   for position, theorem in stored.theorems {
+    invariant Console.print.calls.size + report_left_out.calls.size == position
+    invariant is_complete == (report_left_out.calls.size == 0)
+
     entry = readable_entry(stored, theorem, max_symbols) catch problem {
       report_left_out(theorem, explain(problem, max_symbols))
       is_complete = false
@@ -43,5 +59,7 @@ fn explain(problem: archive.Unexpandable, max_symbols: Size) -> Text {
 }
 
 fn report_left_out(theorem: Theorem, reason: Str) {
+  claim Log.line called
+
   Log.line("theorems: {system.unquoted_line("{theorem.name} is left out: {reason}")}")
 }

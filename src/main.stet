@@ -33,6 +33,10 @@ fn read_text(file: cli.FileOrDash) -> Text {
 }
 
 fn print_catalog(file: cli.FileOrDash, limits: Limits) -> u8 {
+  // Nothing is printed but the lines that the encoder confirms.
+  claim never uses Stdout except [catalog.print]
+  claim if succeeds and result == 0 { catalog.print returned true }
+
   text = read_text(file)
   stored = archive.parse(text) catch e { fail bad_line(file, e.line, e.flaw.message) }
   checker = Checker.open(text) catch e { fail bad_line(file, e.line, e.message) }
