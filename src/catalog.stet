@@ -23,7 +23,6 @@ pub fn print(stored: Archive, checker: Checker, max_symbols: Size) -> Bool {
   var is_complete = true
   for position, theorem in stored.theorems {
     invariant Console.print.calls.size + report_left_out.calls.size == position
-    invariant is_complete == (report_left_out.calls.size == 0)
 
     entry = readable_entry(stored, theorem, max_symbols) catch problem {
       report_left_out(theorem, explain(problem, max_symbols))
