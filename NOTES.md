@@ -13,3 +13,20 @@
 3. The name that I gave a variable is kept, unless it would hide something that's needed.
 4. No statement has more parentheses than it needs.
 5. No theorem goes missing in silence: each is printed, or I'm told why not and the command fails.
+
+## Other rules
+- A variable with no hint, or whose hint clashes, gets its sort's first free letter: Nat n m k, Int
+  i j k, Rat q r s, Real x y z, Complex z w u, Bool b c d, Prop p q r, Type α β γ, Set A B C, List
+  xs ys zs, predicates P Q R, and other functions f g h. Another sort with a Latin name gives its
+  initial in lower case, and anything else x y z.
+- A letter is free if no enclosing binder has it, and it's no constant or hint anywhere in the
+  statement. When none is, the first gets a number, which keeps rising through the statement.
+- A hint may hide a name that isn't needed in its scope, as in `∀ x : S, P x → ∀ x : S, Q x`.
+- Neighboring binders of one kind and sort are listed together, unless the sort has a binder or
+  mentions the earlier variable's name, or the two have the same name.
+- Where one pair of parentheses could go in several places, it goes around the binder or the prefix
+  operator that needs it: `p ∧ (∀ x : S, q) ∨ r`.
+- Theorems are printed in the archive's order, one to a line however long, even if two share a name.
+- A numeral keeps its digits, so `007` and `7` are different statements.
+- The limits on a statement's size and depth aren't in SPEC.md. They're there so that one theorem
+  can't use up the memory or the stack and lose the rest of the catalog. `encode` has neither.

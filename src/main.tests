@@ -80,3 +80,24 @@ test "nothing is printed from a damaged archive" with scenarios {
       == refusal("archive:11: expected the number of an earlier node")
   })
 }
+
+const basics: [u8] = embed "../demo/basics.txt"
+const clashes: [u8] = embed "../demo/clashes.archive"
+
+test "the demos print what README.md shows" with scenarios {
+  with_tool(() => {
+    write_file("basics", basics)
+    expect run_command("catalog -", input: run_command("encode basics").stdout).stdout.lines() == [
+      "add_comm: ∀ n m : Nat, n + m = m + n",
+      "induction: ∀ P : Nat → Prop, P 0 ∧ (∀ n : Nat, P n → P (n + 1)) → ∀ n : Nat, P n",
+      "subset_def: ∀ α : Type, ∀ A B : Set α, A ⊆ B ↔ ∀ x : α, x ∈ A → x ∈ B",
+      "archimedes: ∀ ε : Real, ε > 0 → ∃ n : Nat, 1 / n < ε",
+      "de_morgan: ∀ p q : Prop, ¬(p ∧ q) ↔ ¬p ∨ ¬q",
+      "gauss: ∀ n : Nat, sum (range n) (λ m : Nat, m) = n * (n - 1) / 2",
+    ]
+
+    write_file("clashes", clashes)
+    expect run_command("catalog clashes").stdout
+      == "unbounded: ∀ x : Real, ∃ y : Real, x < y\nabove_e: ∃ x : Real, e < x\n"
+  })
+}
