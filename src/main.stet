@@ -58,6 +58,11 @@ fn run(command: Command) -> u8 {
 }
 
 fn main() -> u8 {
+  // A catalog that's missing a theorem never ends with success.
+  claim if result == 0 {
+    every catalog.print returned is_complete { is_complete }
+  }
+
   options = cli.read<Options>("theorems") catch e { return cli.report(e) }
   run(options.command) catch e { io.report(2, "theorems: {system.unquoted_line(e.message)}") }
 }
