@@ -1,6 +1,6 @@
 // Reads an archive, and expands its shared subexpressions. README.md describes the format.
 import ./syntax { Binder, Infix, Prefix, is_name, is_numeral }
-import ./term { Term }
+import ./term { Term, is_closed, level_count, symbol_count }
 
 // A Term whose parts are the numbers of earlier nodes.
 type Node =
@@ -12,7 +12,44 @@ type Node =
   | binder(kind: Binder, hint: Text?, sort: Size, body: Size)
 
 pub type Theorem { pub readonly name: Text, root: Size }
+
 pub type Archive { nodes: List<Node> = [], pub readonly theorems: List<Theorem> = [] }
+  claim has_no_cycle(@nodes)
+  claim every theorem in @theorems { theorem.root < @nodes.size }
+
+spec fn has_no_cycle(nodes: [Node]) -> Bool {
+  every number, node in nodes { refers_below(node, number) }
+}
+
+spec fn refers_below(node: Node, limit: Int) -> Bool {
+  match node {
+    :variable(_) | :constant(_) | :numeral(_) => true
+    :prefix(_, operand) => operand < limit
+    :infix(_, left, right) | :binder(_, _, left, right) => left < limit and right < limit
+  }
+}
+
+// What the archive stores for a theorem, with its hints, however large that is.
+pub spec fn Archive.statement(self, theorem: Theorem) -> Term {
+  require @theorems.has(theorem)
+
+  unshared(@nodes, theorem.root)
+}
+
+spec fn unshared(nodes: [Node], number: Int) -> Term {
+  require has_no_cycle(nodes) and 0 <= number < nodes.size
+  decreases number
+
+  match nodes[number] {
+    :variable(index) => :variable(index)
+    :constant(name) => :constant(name)
+    :numeral(digits) => :numeral(digits)
+    :prefix(operator, operand) => :prefix(operator, unshared(nodes, operand))
+    :infix(operator, left, right) => :infix(operator, unshared(nodes, left), unshared(nodes, right))
+    :binder(kind, hint, sort, body) =>
+      :binder(kind, hint, unshared(nodes, sort), unshared(nodes, body))
+  }
+}
 
 pub table Flaw | message: Str {
   no_header    | "an archive begins with 'nameless 1'"
@@ -102,35 +139,74 @@ pub const deepest = 4096
 
 pub type Unexpandable = loose_variable | too_large | too_deep
 
+// The reasons for leaving a theorem out, as README.md gives them.
+pub spec fn is_true_of(reason: Unexpandable, statement: Term, max_symbols: Int) -> Bool {
+  match reason {
+    :loose_variable => not is_closed(statement, 0)
+    :too_large => symbol_count(statement) > max_symbols
+    :too_deep => level_count(statement) > 4096
+  }
+}
+
 // A few dozen nodes can stand for more symbols than would fit in any memory, hence `max_symbols`.
 pub fn Archive.expand(self, theorem: Theorem, max_symbols: Size) -> Term {
+  proved require @theorems.has(theorem)
+  spec stored = @statement(theorem)
+
+  // Expanding changes nothing, not even a hint.
+  claim if succeeds { result == stored }
+
+  // It fails just when there's a reason to, and the one that it gives is true.
+  claim fails == any reason: Unexpandable { is_true_of(reason, stored, max_symbols) }
+  claim if fails reason { is_true_of(reason, stored, max_symbols) }
+
   var symbols_left = max_symbols
-  @expand_node(theorem.root, 0, edit symbols_left) catch TooDeep(_) { fail Unexpandable.too_deep }
+  @expand_node(theorem.root, 0, deepest, edit symbols_left)
 }
 
 // `binders` is how many are around this use of the node. Another use may have fewer.
-fn Archive.expand_node(self, number: Size, binders: Size, edit symbols_left: Size) -> Term {
-  max_depth deepest
+fn Archive.expand_node(
+  self,
+  number: Size,
+  binders: Size,
+  levels_left: Size,
+  edit symbols_left: Size,
+) -> Term {
+  proved require number < @nodes.size and binders + levels_left <= deepest
+  decreases levels_left
+  spec stored = unshared(@nodes, number)
+  claim if succeeds {
+    result == stored
+      and is_closed(stored, binders)
+      and level_count(stored) <= levels_left
+      and symbols_left == old symbols_left - symbol_count(stored)
+  }
 
+  claim if fails :loose_variable { not is_closed(stored, binders) }
+  claim if fails :too_large { symbol_count(stored) > old symbols_left }
+  claim if fails :too_deep { level_count(stored) > levels_left }
+
+  if levels_left == 0 { fail Unexpandable.too_deep }
   if symbols_left == 0 { fail Unexpandable.too_large }
   symbols_left -= 1
+  below = levels_left - 1
   match @nodes[number] {
     :variable(index) if index < binders => :variable(index)
     :variable(_) => fail Unexpandable.loose_variable
     :constant(name) => :constant(name)
     :numeral(digits) => :numeral(digits)
     :prefix(operator, operand) =>
-      :prefix(operator, @expand_node(operand, binders, edit symbols_left))
+      :prefix(operator, @expand_node(operand, binders, below, edit symbols_left))
     :infix(operator, left, right) => :infix(
       operator,
-      @expand_node(left, binders, edit symbols_left),
-      @expand_node(right, binders, edit symbols_left),
+      @expand_node(left, binders, below, edit symbols_left),
+      @expand_node(right, binders, below, edit symbols_left),
     )
     :binder(kind, hint, sort, body) => :binder(
       kind,
       hint,
-      @expand_node(sort, binders, edit symbols_left),
-      @expand_node(body, binders + 1, edit symbols_left),
+      @expand_node(sort, binders, below, edit symbols_left),
+      @expand_node(body, binders + 1, below, edit symbols_left),
     )
   }
 }

@@ -45,6 +45,8 @@ pub fn print(stored: Archive, checker: Checker, max_symbols: Size) -> Bool {
 }
 
 fn readable_entry(stored: Archive, theorem: Theorem, max_symbols: Size) -> Text {
+  proved require stored.theorems.has(theorem)
+
   statement = naming.choose_names(stored.expand(theorem, max_symbols))
   "{theorem.name}: {printer.print(statement)}"
 }

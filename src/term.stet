@@ -9,3 +9,36 @@ pub type Term =
   | prefix(Prefix, Term)
   | infix(Infix, Term, Term)
   | binder(kind: Binder, hint: Text?, sort: Term, body: Term)
+
+// Whether every variable has a binder, given that there are `binders` around the term.
+pub spec fn is_closed(term: Term, binders: Int) -> Bool {
+  match term {
+    :variable(index) => index < binders
+    :constant(_) | :numeral(_) => true
+    :prefix(_, operand) => is_closed(operand, binders)
+    :infix(_, left, right) => is_closed(left, binders) and is_closed(right, binders)
+    :binder(_, _, sort, body) => is_closed(sort, binders) and is_closed(body, binders + 1)
+  }
+}
+
+pub spec fn symbol_count(term: Term) -> Int {
+  claim result >= 1
+
+  match term {
+    :variable(_) | :constant(_) | :numeral(_) => 1
+    :prefix(_, operand) => 1 + symbol_count(operand)
+    :infix(_, left, right) | :binder(_, _, left, right) =>
+      1 + symbol_count(left) + symbol_count(right)
+  }
+}
+
+pub spec fn level_count(term: Term) -> Int {
+  claim result >= 1
+
+  match term {
+    :variable(_) | :constant(_) | :numeral(_) => 1
+    :prefix(_, operand) => 1 + level_count(operand)
+    :infix(_, left, right) | :binder(_, _, left, right) =>
+      1 + max(level_count(left), level_count(right))
+  }
+}
