@@ -1,6 +1,6 @@
 // Reads an archive, and expands its shared subexpressions. README.md describes the format.
 import ./syntax { Binder, Infix, Prefix, is_name, is_numeral }
-import ./term { Term, is_closed, level_count, symbol_count }
+import ./term { Term, deepest, is_closed, level_count, symbol_count }
 
 // A Term whose parts are the numbers of earlier nodes.
 type Node =
@@ -133,9 +133,6 @@ fn Archive.earlier(self, word: Str) -> Size {
   if parse_size(word) is some(number) and number < @nodes.size { return number }
   fail Flaw.not_earlier
 }
-
-// Expanding, naming and printing all recurse, so this keeps them within the stack.
-pub const deepest = 4096
 
 pub type Unexpandable = loose_variable | too_large | too_deep
 

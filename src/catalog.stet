@@ -4,6 +4,7 @@ import ./archive { Archive, Theorem }
 import ./legacy { Checker }
 import ./naming
 import ./printer
+import ./term { deepest }
 
 // Returns whether every theorem was printed. One that can't be is reported, and the rest go on.
 pub fn print(stored: Archive, checker: Checker, max_symbols: Size) -> Bool {
@@ -55,7 +56,7 @@ fn explain(problem: archive.Unexpandable, max_symbols: Size) -> Text {
   match problem {
     :loose_variable => "it has a variable that nothing introduces"
     :too_large => "it has more than {max_symbols.with_commas()} symbols (see --max-symbols)"
-    :too_deep => "it's more than {archive.deepest.with_commas()} levels deep"
+    :too_deep => "it's more than {deepest.with_commas()} levels deep"
   }
 }
 

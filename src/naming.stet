@@ -5,7 +5,7 @@ part proofs/naming
 
 import ./letters
 import ./syntax { Binder, Infix, Prefix }
-import ./term { Term }
+import ./term { Term, deepest, is_closed, level_count }
 
 // A statement as it's written, in which only the scope tells a variable from a constant.
 pub type Named =
@@ -77,13 +77,18 @@ spec fn has_hint(term: Term, name: Text) -> Bool {
 // The names that come with a statement.
 data Given { constants: Set<Text> = Set(), hints: Set<Text> = Set() }
 
-// Every variable in the statement has to have a binder there.
 pub fn choose_names(statement: Term) -> Named {
+  proved require is_closed(statement, 0) and level_count(statement) <= deepest
+
   // No name hides a variable or a constant that's needed inside its scope.
   claim means(result, [], statement)
 
   // The author's hint is kept whenever it causes no clash.
   claim keeps_hints(result, [], statement)
+
+  // There's always an answer.
+  claim terminates
+  claim never panics except [out_of_numbers, "deep recursion"]
 
   var given = Given {}, scope = List<Text>(), numbers = Map<Text, Int>()
   given.collect(statement)
@@ -122,6 +127,7 @@ fn name_term(
   edit scope: List<Text>,
   edit numbers: Map<Text, Int>,
 ) -> Named {
+  proved require is_closed(term, scope.size) and level_count(term) <= deepest
   proved require is_collected(term, given) and is_visible(term, scope, 0)
   claim scope == old scope
   claim means(result, old scope, term) and keeps_hints(result, old scope, term)
@@ -159,6 +165,7 @@ fn name_term(
 // Returns whether a binder with this name would hide something that its body needs. Most names
 // aren't in use at all, and testing that first saves a search of the body.
 fn clashes(name: Text, body: Term, given: Given, scope: [Text]) -> Bool {
+  proved require is_closed(body, scope.size + 1) and level_count(body) < deepest
   proved require is_collected(body, given)
   claim result == hides(name, body, scope, 1)
 
@@ -169,6 +176,7 @@ fn clashes(name: Text, body: Term, given: Given, scope: [Text]) -> Bool {
 // Returns whether `term` uses a constant, or a variable of `scope`, that's called `name`. There are
 // `depth` more binders between the scope and the term.
 fn would_hide(name: Text, term: Term, scope: [Text], depth: Size) -> Bool {
+  proved require is_closed(term, scope.size + depth) and depth + level_count(term) <= deepest
   claim result == hides(name, term, scope, depth)
 
   match term {
@@ -195,11 +203,17 @@ fn make_up_name(sort: Term, given: Given, scope: [Text], edit numbers: Map<Text,
 
   edit number = numbers.get_or_insert(choices[0], 0)
   loop {
-    number += 1
+    decreases Int.max_value() - number
+
+    number = number.checked_add(1) else out_of_numbers()
     numbered = "{choices[0]}{number}"
     if is_free(numbered, given, scope) { return numbered }
   }
 }
+
+// A number is only passed over if the statement has that name, so no memory could hold one that
+// gets this far.
+fn out_of_numbers() -> never { panic("a letter has had every number") }
 
 // A made-up name avoids the hints too, so that it's never the reason why one is dropped.
 fn is_free(name: Text, given: Given, scope: [Text]) -> Bool {

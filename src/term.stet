@@ -10,6 +10,9 @@ pub type Term =
   | infix(Infix, Term, Term)
   | binder(kind: Binder, hint: Text?, sort: Term, body: Term)
 
+// Expanding, naming and printing all recurse, so this keeps them within the stack.
+pub const deepest = 4096
+
 // Whether every variable has a binder, given that there are `binders` around the term.
 pub spec fn is_closed(term: Term, binders: Int) -> Bool {
   match term {
