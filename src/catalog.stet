@@ -10,7 +10,7 @@ import ./term { deepest }
 pub fn print(stored: Archive, checker: Checker, max_symbols: Size) -> Bool {
   // A line is printed only once the encoder has confirmed it as the theorem whose turn it is.
   claim before Console.print(line) {
-    last Checker.confirms(_, position, confirmed) returned true
+    last Checker.compare(_, position, confirmed) returned :faithful
       and confirmed == line
       and position == Console.print.calls.size + report_left_out.calls.size
   }
@@ -31,13 +31,12 @@ pub fn print(stored: Archive, checker: Checker, max_symbols: Size) -> Bool {
       continue
     }
 
-    if checker.confirms(position, entry) {
+    verdict = checker.compare(position, entry)
+    if verdict == :faithful {
       Console.print(entry)
     } else {
-      report_left_out(
-        theorem,
-        "its readable form doesn't encode back to it, which is a bug in this program",
-      )
+      fault = if verdict == :different { "doesn't encode back to it" } else { "drops a hint" }
+      report_left_out(theorem, "its readable form {fault}, which is a bug in this program")
       is_complete = false
     }
   }

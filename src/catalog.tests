@@ -15,6 +15,14 @@ test "a statement that the encoder doesn't confirm isn't printed" {
     and line.contains("t is left out: its readable form doesn't encode back")
 }
 
+test "a statement that drops a hint for no reason isn't printed" {
+  stored = archive.parse(Legacy.encode("t: ∀ _a : Nat, _a\nu: c"))
+  other = Checker.open(Legacy.encode("t: ∀ a : Nat, a\nu: c"))
+  expect not print(stored, other, 100)
+  expect Stdout.out == "u: c\n"
+  expect Log.lines is [line] and line.contains("t is left out: its readable form drops a hint")
+}
+
 fn entry_of(text: Str) -> Text {
   stored = archive.parse(text)
   readable_entry(stored, stored.theorems[0], 1000)
@@ -25,7 +33,7 @@ test "a printed statement encodes back, and the old reader sees no change in it"
   for operators in 0..40 {
     text = random_archive(edit rng, operators)
     entry = entry_of(text)
-    expect Checker.open(text).confirms(0, entry)
+    expect Checker.open(text).compare(0, entry) == :faithful
 
     encoded = Legacy.encode(entry)
     expect Legacy.numbered_catalog(encoded) == Legacy.numbered_catalog(text)
@@ -63,9 +71,10 @@ fn every_bracketing(text: Str) -> List<Text> {
 fn expect_fewest_parentheses(text: Str) {
   checker = Checker.open(text)
   entry = entry_of(text)
-  expect every_bracketing(entry).filter(version => checker.confirms(0, version)) == [entry]
+  expect every_bracketing(entry).filter(version => checker.compare(0, version) != :different)
+    == [entry]
   for version in every_bracketing(Legacy.numbered_catalog(text)) {
-    if checker.confirms(0, version) { expect entry.count("(") <= version.count("(") }
+    if checker.compare(0, version) != :different { expect entry.count("(") <= version.count("(") }
   }
 }
 
@@ -140,7 +149,7 @@ test "a damaged archive is refused, or both readers agree on it" (seed: u64) {
         continue
       }
 
-      expect checker.confirms(position, entry)
+      expect checker.compare(position, entry) == :faithful
     }
   }
 }

@@ -24,7 +24,11 @@ impl Checker {
         Ok(Checker(legacy::Checker::new(legacy::Archive::load(archive).map_err(bad_line)?)))
     }
 
-    pub fn confirms(&self, position: usize, entry: &str) -> bool {
-        self.0.confirms(position, entry)
+    pub fn compare(&self, position: usize, entry: &str) -> stet::Verdict {
+        match self.0.compare(position, entry) {
+            legacy::Verdict::Faithful => stet::Verdict::Faithful,
+            legacy::Verdict::HintDropped => stet::Verdict::HintDropped,
+            legacy::Verdict::Different => stet::Verdict::Different,
+        }
     }
 }

@@ -1,3 +1,10 @@
+import random
+import ./archive
+import ./naming { Named, choose_names }
+import ./printer
+import ./statements { archive_with_clashes, random_archive }
+import ./term { Term }
+
 test "variables count outward, and equal subexpressions are stored once" {
   expect Legacy.encode("# A comment.\n\nt: ∀ a : Nat, ∃ _b : Nat, a + 1 = _b\r\nu: ¬Nat") == """
     nameless 1
@@ -84,16 +91,17 @@ test "the old reader refuses a damaged archive" {
 
 const two_theorems = "t: ∀ a b : Nat, a < b + c\nu: ∀ a b : Nat, b < a + c"
 
-test "the checker allows other names and spare parentheses" {
+test "the checker allows spare parentheses, and tells other names from another structure" {
   checker = Checker.open(Legacy.encode(two_theorems))
-  expect checker.confirms(0, "t: ∀ n : Nat, ∀ _1 : Nat, (n < (_1 + c))")
-  expect checker.confirms(1, "u: ∀ b a : Nat, a < b + c")
+  expect checker.compare(0, "t: ∀ a : Nat, ∀ b : Nat, (a < (b + c))") == :faithful
+  expect checker.compare(0, "t: ∀ n : Nat, ∀ _1 : Nat, (n < (_1 + c))") == :hint_dropped
+  expect checker.compare(1, "u: ∀ b a : Nat, a < b + c") == :hint_dropped
 }
 
 test "the checker refuses any other change" {
   checker = Checker.open(Legacy.encode(two_theorems))
-  expect not checker.confirms(2, "t: ∀ a b : Nat, a < b + c")
-  expect not checker.confirms(
+  expect checker.compare(2, "t: ∀ a b : Nat, a < b + c") == :different
+  expect checker.compare(
     0,
     each(
       "u: ∀ a b : Nat, a < b + c",
@@ -108,10 +116,122 @@ test "the checker refuses any other change" {
       "t: c",
       "",
     ),
+  ) == :different
+}
+
+test "the checker notices a change to any one part of a statement" {
+  statement = "t: ∀ a : S, ∃ b : T, ¬f a ∧ b = 07"
+  (part, other) = each(
+    ("∀", "λ"),
+    ("S", "T"),
+    ("T", "a"),
+    ("¬f a", "-f a"),
+    ("¬", ""),
+    ("f a", "g a"),
+    ("f a", "f b"),
+    ("∧", "∨"),
+    ("b =", "a ="),
+    ("07", "7"),
+    ("07", "f"),
   )
+  checker = Checker.open(Legacy.encode(statement))
+  expect checker.compare(0, statement) == :faithful
+  expect checker.compare(0, statement.replace(part, other)) == :different
 }
 
 test "the checker doesn't mind a node that's stored twice" {
   checker = Checker.open("nameless 1\n0 num 1\n1 num 1\n2 eq 0 1\ntheorem t 2\nend")
-  expect checker.confirms(0, "t: 1 = 1")
+  expect checker.compare(0, "t: 1 = 1") == :faithful
+}
+
+test "the checker lets a hint go only for a constant or a kept hint that its body needs" {
+  (stored, written, verdict) = each(
+    ("∀ _a : S, _a", "∀ y : S, y", Verdict.faithful),
+    ("∀ e_2 : S, e_2 < e", "∀ y : S, y < e", Verdict.faithful),
+    ("∀ x x_2 : S, x < x_2", "∀ x y : S, x < y", Verdict.faithful),
+    ("∀ x x_2 x_3 : S, x", "∀ x y z : S, x", Verdict.faithful),
+    ("∀ x_2 : S, ∀ x : x, x", "∀ y : S, ∀ x : x, x", Verdict.faithful),
+    ("∀ x_2 : S, x ∧ ∀ x : S, x", "∀ y : S, x ∧ ∀ x : S, x", Verdict.faithful),
+    ("∀ x : S, x", "∀ y : S, y", Verdict.hint_dropped),
+    ("¬∀ x : S, x", "¬∀ y : S, y", Verdict.hint_dropped),
+    ("∀ a : ∀ x : S, x, a", "∀ a : ∀ y : S, y, a", Verdict.hint_dropped),
+    // The name is in use, but only in the sort, to one side or by an inner binder.
+    ("∀ x : x, x", "∀ y : x, y", Verdict.hint_dropped),
+    ("x ∧ (∀ x : S, x) ∧ x", "x ∧ (∀ y : S, y) ∧ x", Verdict.hint_dropped),
+    ("∀ x : S, ∀ x : S, x", "∀ x y : S, y", Verdict.hint_dropped),
+    ("∀ x : S, ∀ x : S, x", "∀ y x : S, x", Verdict.hint_dropped),
+    // It's the inner hint that has to give way, and never to a name that was made up.
+    ("∀ x x_2 : S, x < x_2", "∀ y x : S, y < x", Verdict.hint_dropped),
+    ("∀ _a x : S, _a < x", "∀ x y : S, x < y", Verdict.hint_dropped),
+    // A shared node can clash at one use and not at another.
+    (
+      "∀ x : S, (∀ x_2 : S, x) ∧ ∀ a x_2 : S, a",
+      "∀ x : S, (∀ y : S, x) ∧ ∀ a x : S, a",
+      Verdict.faithful,
+    ),
+    (
+      "∀ x : S, (∀ x_2 : S, x) ∧ ∀ a x_2 : S, a",
+      "∀ x : S, (∀ y : S, x) ∧ ∀ a y : S, a",
+      Verdict.hint_dropped,
+    ),
+  )
+  expect Checker.open(archive_with_clashes(stored)).compare(0, "t: {written}") == verdict
+}
+
+// Gives some of the binders other hints, from those that `random_archive` uses.
+fn with_other_hints(term: Term, edit rng: random.Rng) -> Term {
+  match term {
+    :variable(_) | :constant(_) | :numeral(_) => term
+    :prefix(operator, operand) => :prefix(operator, with_other_hints(operand, edit rng))
+    :infix(operator, left, right) =>
+      :infix(operator, with_other_hints(left, edit rng), with_other_hints(right, edit rng))
+    :binder(kind, hint, sort, body) => {
+      choices: List<Text?> = [none, "n", "x", hint, hint, hint, hint, hint]
+      other = choices[rng.below(choices.size)]
+      :binder(kind, other, with_other_hints(sort, edit rng), with_other_hints(body, edit rng))
+    }
+  }
+}
+
+fn is_free_in(named: Named, name: Str) -> Bool {
+  match named {
+    :name(word) => word == name
+    :numeral(_) => false
+    :prefix(_, operand) => is_free_in(operand, name)
+    :infix(_, left, right) => is_free_in(left, name) or is_free_in(right, name)
+    :binder(_, bound, sort, body) =>
+      is_free_in(sort, name) or (bound != name and is_free_in(body, name))
+  }
+}
+
+// A slow model of the check on hints. `made_up` has the names that now mean a variable whose hint
+// they aren't.
+fn drops_a_hint(term: Term, named: Named, made_up: [Text]) -> Bool {
+  match (term, named) {
+    (:prefix(_, operand), :prefix(_, written)) => drops_a_hint(operand, written, made_up)
+    (:infix(_, left, right), :infix(_, named_left, named_right)) =>
+      drops_a_hint(left, named_left, made_up) or drops_a_hint(right, named_right, made_up)
+    (:binder(_, hint, sort, body), :binder(_, name, named_sort, named_body)) => {
+      if hint is some(wanted) and wanted != name {
+        if made_up.has(wanted) or not is_free_in(named_body, wanted) { return true }
+      }
+
+      var inside = made_up.filter(other => other != name)
+      if hint != name { inside.push(name) }
+      drops_a_hint(sort, named_sort, made_up) or drops_a_hint(body, named_body, inside)
+    }
+    else => false
+  }
+}
+
+test "the check on hints agrees with a slow model" (seed: u64) {
+  var rng = random.new(seed)
+  for operators in 0..30 {
+    text = random_archive(edit rng, operators)
+    stored = archive.parse(text)
+    statement = stored.expand(stored.theorems[0], 1000)
+    named = choose_names(with_other_hints(statement, edit rng))
+    expected: Verdict = if drops_a_hint(statement, named, []) { :hint_dropped } else { :faithful }
+    expect Checker.open(text).compare(0, "t: {printer.print(named)}") == expected
+  }
 }

@@ -60,10 +60,6 @@ impl Archive {
         Err(error(text.lines().count(), "the archive has no end"))
     }
 
-    pub(crate) fn find(&self, node: &Node) -> Option<Id> {
-        self.ids.get(node).copied()
-    }
-
     /// Returns the node's id, and stores it if it's new.
     pub(crate) fn share(&mut self, node: Node) -> Id {
         *self.ids.entry(node).or_insert_with_key(|node| {

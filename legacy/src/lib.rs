@@ -9,7 +9,7 @@ mod reader;
 mod syntax;
 
 pub use archive::Archive;
-pub use checker::Checker;
+pub use checker::{Checker, Verdict};
 pub use encoder::encode;
 pub use reader::numbered_catalog;
 
