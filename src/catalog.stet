@@ -1,10 +1,16 @@
 // Prints an archive's theorems, each one only after the Rust encoder has confirmed it.
 import system
-import ./archive { Archive, Theorem }
+import ./archive { Archive, Theorem, Unexpandable, is_true_of }
 import ./legacy { Checker }
 import ./naming
 import ./printer
 import ./term { deepest }
+
+// Why a theorem is left out. The last two are the encoder's verdicts on its line.
+type Reason = unexpandable(Unexpandable) | hint_dropped | different
+
+// The position of the theorem whose turn it is.
+spec fn turn() -> Int { Console.print.calls.size + report_left_out.calls.size }
 
 // Returns whether every theorem was printed. One that can't be is reported, and the rest go on.
 pub fn print(stored: Archive, checker: Checker, max_symbols: Size) -> Bool {
@@ -12,7 +18,7 @@ pub fn print(stored: Archive, checker: Checker, max_symbols: Size) -> Bool {
   claim before Console.print(line) {
     last Checker.compare(_, position, confirmed) returned :faithful
       and confirmed == line
-      and position == Console.print.calls.size + report_left_out.calls.size
+      and position == turn()
   }
 
   claim never uses Stdout except [Console.print]
@@ -21,24 +27,36 @@ pub fn print(stored: Archive, checker: Checker, max_symbols: Size) -> Bool {
   claim Console.print.calls.size + report_left_out.calls.size == stored.theorems.size
   claim result == (Console.print.calls.size == stored.theorems.size)
 
+  // A report names the theorem whose turn it is, and gives a reason that's true of it.
+  claim before report_left_out(theorem, reason, limit) {
+    turn() < stored.theorems.size
+      and theorem == stored.theorems[turn()]
+      and limit == max_symbols
+      and match reason {
+        :unexpandable(problem) => is_true_of(problem, stored.statement(theorem), max_symbols)
+        :hint_dropped => last Checker.compare(_, at, _) returned :hint_dropped and at == turn()
+        :different => last Checker.compare(_, at, _) returned :different and at == turn()
+      }
+  }
+
   var is_complete = true
   for position, theorem in stored.theorems {
-    invariant Console.print.calls.size + report_left_out.calls.size == position
+    invariant turn() == position
 
     entry = readable_entry(stored, theorem, max_symbols) catch problem {
-      report_left_out(theorem, explain(problem, max_symbols))
+      report_left_out(theorem, :unexpandable(problem), max_symbols)
       is_complete = false
       continue
     }
 
     verdict = checker.compare(position, entry)
-    if verdict == :faithful {
-      Console.print(entry)
-    } else {
-      fault = if verdict == :different { "doesn't encode back to it" } else { "drops a hint" }
-      report_left_out(theorem, "its readable form {fault}, which is a bug in this program")
-      is_complete = false
+    match verdict {
+      :faithful => Console.print(entry)
+      :hint_dropped => report_left_out(theorem, :hint_dropped, max_symbols)
+      :different => report_left_out(theorem, :different, max_symbols)
     }
+
+    if verdict != :faithful { is_complete = false }
   }
 
   is_complete
@@ -47,20 +65,28 @@ pub fn print(stored: Archive, checker: Checker, max_symbols: Size) -> Bool {
 fn readable_entry(stored: Archive, theorem: Theorem, max_symbols: Size) -> Text {
   proved require stored.theorems.has(theorem)
 
+  // No theorem can stop the program, and so lose the rest of the catalog.
+  claim terminates
+  claim never panics except [naming.out_of_numbers, "deep recursion", "deep values"]
+
   statement = naming.choose_names(stored.expand(theorem, max_symbols))
   "{theorem.name}: {printer.print(statement)}"
 }
 
-fn explain(problem: archive.Unexpandable, max_symbols: Size) -> Text {
-  match problem {
-    :loose_variable => "it has a variable that nothing introduces"
-    :too_large => "it has more than {max_symbols.with_commas()} symbols (see --max-symbols)"
-    :too_deep => "it's more than {deepest.with_commas()} levels deep"
+fn explain(reason: Reason, max_symbols: Size) -> Text {
+  match reason {
+    :unexpandable(:loose_variable) => "it has a variable that nothing introduces"
+    :unexpandable(:too_large) =>
+      "it has more than {max_symbols.with_commas()} symbols (see --max-symbols)"
+    :unexpandable(:too_deep) => "it's more than {deepest.with_commas()} levels deep"
+    :hint_dropped => "its readable form drops a hint, which is a bug in this program"
+    :different => "its readable form doesn't encode back to it, which is a bug in this program"
   }
 }
 
-fn report_left_out(theorem: Theorem, reason: Str) {
+fn report_left_out(theorem: Theorem, reason: Reason, max_symbols: Size) {
   claim Log.line called
 
-  Log.line("theorems: {system.unquoted_line("{theorem.name} is left out: {reason}")}")
+  message = "{theorem.name} is left out: {explain(reason, max_symbols)}"
+  Log.line("theorems: {system.unquoted_line(message)}")
 }

@@ -23,6 +23,22 @@ test "a statement that drops a hint for no reason isn't printed" {
   expect Log.lines is [line] and line.contains("t is left out: its readable form drops a hint")
 }
 
+test "each reason has its own words, and the theorem after it is still printed" {
+  var text = "nameless 1\n0 var 0\n1 num 1\n"
+  for number in 2..=4097 { text.add("{number} neg {number - 1}\n") }
+  text.add("4098 add 3000 3000\n")
+  text.add("theorem loose 0\ntheorem a 1\ntheorem deep 4097\ntheorem b 2\n")
+  text.add("theorem large 4098\ntheorem c 3\nend\n")
+
+  expect not print(archive.parse(text), Checker.open(text), 5000)
+  expect Stdout.out == "a: 1\nb: -1\nc: --1\n"
+  expect Log.lines == [
+    "theorems: loose is left out: it has a variable that nothing introduces",
+    "theorems: deep is left out: it's more than 4,096 levels deep",
+    "theorems: large is left out: it has more than 5,000 symbols (see --max-symbols)",
+  ]
+}
+
 fn entry_of(text: Str) -> Text {
   stored = archive.parse(text)
   readable_entry(stored, stored.theorems[0], 1000)

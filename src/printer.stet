@@ -55,6 +55,8 @@ fn write(named: Named, place: Place, edit text: Text) {
 
 // Writes a binder from its variable on, and joins `∀ x : S, ∀ y : S,` into `∀ x y : S,`.
 fn write_variables(binder: Named, edit text: Text) {
+  proved require binder is :binder(_, _, _, _)
+
   :binder(kind, name, sort, body) = binder else panic("only a binder has variables")
   text.add(" {name}")
   if body is :binder(next_kind, next_name, next_sort, _)
