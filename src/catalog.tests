@@ -101,6 +101,23 @@ test "no way of writing a statement has fewer parentheses" (seed: u64) {
   }
 }
 
+test "a long statement needs every pair of parentheses that it has" (seed: u64) {
+  var rng = random.new(seed)
+  text = random_archive(edit rng, 200)
+  checker = Checker.open(text)
+  entry = entry_of(text)
+  expect checker.compare(0, entry) == :faithful
+
+  var open = List<Int>()
+  for at, byte in entry.bytes {
+    if byte == '(' { open.push(at) }
+    if byte != ')' { continue }
+    start = open.pop() else panic("the parentheses are balanced")
+    without = "{entry[..start]}{entry[start + 1..at]}{entry[at + 1..]}"
+    expect checker.compare(0, without) == :different
+  }
+}
+
 // Each has a place for one operand.
 fn every_context() -> List<Text> {
   var contexts: List<Text> = ["¬?", "-?", "∀ x : ?, a", "λ x : S, ?"]

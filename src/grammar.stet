@@ -95,6 +95,10 @@ pub spec fn has_binder(written: Written) -> Bool {
   }
 }
 
+pub spec fn is_best_form(written: Written, statement: Named) -> Bool {
+  reading(written) == statement and is_grammatical(written) and has_fewest_parentheses(written)
+}
+
 // Whether there's no way to write the same symbols, with the same grouping, in fewer parentheses.
 pub spec fn has_fewest_parentheses(written: Written) -> Bool {
   every other: Written {

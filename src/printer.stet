@@ -1,6 +1,12 @@
 // Writes a statement with as few parentheses as the grammar allows.
+part proofs/printer
+
+import ./grammar {
+  Written, bare, has_binder, is_best_form, is_grammatical, pair_count, reading, spelling,
+  spelling_after_symbol, takes_in,
+}
 import ./naming { Named }
-import ./syntax { Infix }
+import ./syntax { Binder, Infix, Prefix }
 
 // Where an expression stands. It needs a level of at least `lowest`, and the operator that comes
 // after it has the level `next`. That's none if a bracket, a comma or the end comes first.
@@ -9,7 +15,13 @@ data Place { lowest: Int, next: Int? }
 const alone = Place { lowest: 0, next: none }
 
 pub fn print(statement: Named) -> Text {
+  // The text says just the statement, with its names, and with no parentheses that it could save.
+  claim any written: Written {
+    result.bytes == spelling(written) and is_best_form(written, statement)
+  }
+
   var text = ""
+  proof printed_form_is_best(statement)
   write(statement, alone, edit text)
   text
 }
@@ -27,6 +39,8 @@ fn needs_parentheses(named: Named, place: Place) -> Bool {
 }
 
 fn write(named: Named, place: Place, edit text: Text) {
+  claim text.bytes == (old text).bytes + spelling(bracketed(listed(named), place))
+
   is_enclosed = needs_parentheses(named, place)
   next = if is_enclosed { none } else { place.next }
   if is_enclosed { text.add("(") }
@@ -56,6 +70,7 @@ fn write(named: Named, place: Place, edit text: Text) {
 // Writes a binder from its variable on, and joins `∀ x : S, ∀ y : S,` into `∀ x y : S,`.
 fn write_variables(binder: Named, edit text: Text) {
   proved require binder is :binder(_, _, _, _)
+  claim text.bytes == (old text).bytes + spelling_after_symbol(bracketed(listed(binder), alone))
 
   :binder(kind, name, sort, body) = binder else panic("only a binder has variables")
   text.add(" {name}")
@@ -76,6 +91,8 @@ fn write_variables(binder: Named, edit text: Text) {
 // The encoder doesn't let variables share a sort that has a binder. One that mentions `variable`
 // would mean something else after it, which a reader could miss.
 fn is_shareable(sort: Named, variable: Str) -> Bool {
+  claim result == can_share(sort, variable)
+
   match sort {
     :name(name) => name != variable
     :numeral(_) => true
