@@ -1,19 +1,43 @@
 // Prints an archive's theorems, each one only after the Rust encoder has confirmed it.
 import system
 import ./archive { Archive, Theorem, Unexpandable, is_true_of }
+import ./grammar { Written, has_fewest_parentheses, is_grammatical, reading, spelling }
 import ./legacy { Checker }
-import ./naming
+import ./naming { keeps_hints, means }
 import ./printer
-import ./term { deepest }
+import ./term { Term, deepest }
 
 // Why a theorem is left out. The last two are the encoder's verdicts on its line.
 type Reason = unexpandable(Unexpandable) | hint_dropped | different
+
+// Whether the line is the theorem's name and then its statement, in which no name hides anything,
+// the hints are kept, and no parentheses could be saved.
+spec fn is_entry(line: Str, name: Str, statement: Term) -> Bool {
+  any written: Written {
+    line.bytes == name.bytes + ": ".bytes + spelling(written)
+      and is_grammatical(written)
+      and has_fewest_parentheses(written)
+      and means(reading(written), [], statement)
+      and keeps_hints(reading(written), [], statement)
+  }
+}
 
 // The position of the theorem whose turn it is.
 spec fn turn() -> Int { Console.print.calls.size + report_left_out.calls.size }
 
 // Returns whether every theorem was printed. One that can't be is reported, and the rest go on.
 pub fn print(stored: Archive, checker: Checker, max_symbols: Size) -> Bool {
+  // The encoder is only ever shown the right line for the theorem whose turn it is, and never one
+  // for a theorem that's to be left out.
+  claim before Checker.compare(_, position, line) {
+    position == turn()
+      and stored.theorems.get(position) is some(theorem)
+      and is_entry(line, theorem.name, stored.statement(theorem))
+      and every problem: Unexpandable {
+        not is_true_of(problem, stored.statement(theorem), max_symbols)
+      }
+  }
+
   // A line is printed only once the encoder has confirmed it as the theorem whose turn it is.
   claim before Console.print(line) {
     last Checker.compare(_, position, confirmed) returned :faithful
@@ -64,6 +88,7 @@ pub fn print(stored: Archive, checker: Checker, max_symbols: Size) -> Bool {
 
 fn readable_entry(stored: Archive, theorem: Theorem, max_symbols: Size) -> Text {
   proved require stored.theorems.has(theorem)
+  claim if succeeds { is_entry(result, theorem.name, stored.statement(theorem)) }
 
   // No theorem can stop the program, and so lose the rest of the catalog.
   claim terminates

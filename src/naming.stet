@@ -17,7 +17,7 @@ pub type Named =
 
 // Whether `named` stands for `term`, when each name is read as the innermost binder that has it, or
 // as a constant if none does.
-spec fn means(named: Named, scope: [Text], term: Term) -> Bool {
+pub spec fn means(named: Named, scope: [Text], term: Term) -> Bool {
   match term {
     :variable(index) => named is :name(name) and is_innermost(scope, scope.size - 1 - index, name)
     :constant(constant) => named is :name(name) and name == constant and not scope.has(name)
@@ -44,7 +44,7 @@ spec fn is_innermost(scope: [Text], at: Int, name: Text) -> Bool {
 
 // Whether each binder has its hint, unless there's no way at all to write its body under that name.
 // A name that isn't its binder's hint mustn't be one that a binder in its body asks for.
-spec fn keeps_hints(named: Named, scope: [Text], term: Term) -> Bool {
+pub spec fn keeps_hints(named: Named, scope: [Text], term: Term) -> Bool {
   match term {
     :variable(_) | :constant(_) | :numeral(_) => true
     :prefix(_, operand) =>
