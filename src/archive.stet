@@ -64,10 +64,61 @@ pub table Flaw | message: Str {
 
 pub data Damaged { line: Int, flaw: Flaw }
 
+// Whether the archive has just the nodes and the theorems that these lines give, in their order.
+pub spec fn Archive.is_read_from(self, lines: [Str]) -> Bool {
+  node_lines = lines.filter(line => is_node_line(line.word_list()))
+  theorem_lines = lines.filter(line => is_theorem_line(line.word_list()))
+  node_lines.size == @nodes.size
+    and theorem_lines.size == @theorems.size
+    and (every at, node in @nodes { gives_node(node_lines[at].word_list(), at, node) })
+    and (every at, theorem in @theorems { gives_theorem(theorem_lines[at].word_list(), theorem) })
+}
+
+spec fn is_node_line(words: [[u8]]) -> Bool {
+  words is [first, ..] and first.get(0) is some('0'..='9')
+}
+
+spec fn is_theorem_line(words: [[u8]]) -> Bool { words is [first, ..] and first == "theorem".bytes }
+
+spec fn gives_theorem(words: [[u8]], theorem: Theorem) -> Bool {
+  words is [_, name, root] and name == theorem.name.bytes and says(root, theorem.root)
+}
+
+spec fn gives_node(words: [[u8]], number: Int, node: Node) -> Bool {
+  words.size >= 1 and says(words[0], number) and describes(words[1..], node)
+}
+
+spec fn describes(words: [[u8]], node: Node) -> Bool {
+  match node {
+    :variable(index) => words is [word, digits] and word == "var".bytes and says(digits, index)
+    :constant(name) => words is [word, written] and word == "const".bytes and written == name.bytes
+    :numeral(digits) => words is [word, written] and word == "num".bytes and written == digits.bytes
+    :prefix(operator, operand) =>
+      words is [word, first] and word == operator.word.bytes and says(first, operand)
+    :infix(operator, left, right) => words is [word, first, second]
+      and word == operator.word.bytes
+      and says(first, left)
+      and says(second, right)
+    :binder(kind, hint, sort, body) => words is [word, name, first, second]
+      and word == kind.name.bytes
+      and (if name == "_".bytes { hint is none } else { hint is some(text) and text.bytes == name })
+      and says(first, sort)
+      and says(second, body)
+  }
+}
+
+spec fn says(word: [u8], number: Int) -> Bool { value_of_digits(word, 10) == number }
+
 pub fn parse(text: Str) -> Archive {
+  // No theorem is skipped, and each node is what its line says, with its hint.
+  claim if succeeds { result.is_read_from(text.lines()) }
+  claim never panics
+
   var archive = Archive {}, has_begun = false, has_ended = false
   lines = text.lines()
   for index, line in lines {
+    invariant archive.is_read_from(lines[..index])
+
     words = line.words().list()
     if words.is_empty() or words[0].starts_with("#") { continue }
     if has_ended { fail Damaged { line: index + 1, flaw: :after_end } }
@@ -87,6 +138,21 @@ pub fn parse(text: Str) -> Archive {
 }
 
 fn Archive.add_line(edit self, words: [Str]) {
+  claim if succeeds and is_theorem_line(words) {
+    @nodes == old @nodes
+      and @theorems.last() is some(theorem)
+      and @theorems == old @theorems + [theorem]
+      and gives_theorem(words, theorem)
+  }
+
+  claim if succeeds and not is_theorem_line(words) {
+    is_node_line(words)
+      and @theorems == old @theorems
+      and @nodes.last() is some(node)
+      and @nodes == old @nodes + [node]
+      and gives_node(words, (old @nodes).size, node)
+  }
+
   match words {
     ["theorem", name, root] => {
       theorem = Theorem { name: parse_name(name), root: @earlier(root) }
@@ -101,6 +167,10 @@ fn Archive.add_line(edit self, words: [Str]) {
 }
 
 fn Archive.parse_node(self, words: [Str]) -> Node {
+  claim if succeeds {
+    describes(words, result) and refers_below(result, @nodes.size)
+  }
+
   match words {
     ["var", index] => :variable(parse_size(index) else fail Flaw.bad_number)
     ["const", name] => :constant(parse_name(name))

@@ -37,6 +37,15 @@ fn print_catalog(file: cli.FileOrDash, limits: Limits) -> u8 {
   claim never uses Stdout except [catalog.print]
   claim if succeeds and result == 0 { catalog.print returned true }
 
+  // The catalog is of what the file says, under the limit that was asked for, and the encoder reads
+  // the same text.
+  claim before catalog.print(stored, _, max_symbols) {
+    last read_text(_) returned contents
+      and stored.is_read_from(contents.lines())
+      and Checker.open(contents) returned _
+      and max_symbols == limits.max_symbols
+  }
+
   text = read_text(file)
   stored = archive.parse(text) catch e { fail bad_line(file, e.line, e.flaw.message) }
   checker = Checker.open(text) catch e { fail bad_line(file, e.line, e.message) }
