@@ -46,6 +46,30 @@ expect_round_trip("deep on the right", "t: " + "p → " * levels + "p\n")
 expect_round_trip("deep in prefixes", "t: " + "¬" * levels + "p\n")
 expect_round_trip("deep in sorts", "t: " + "∀ x : " * levels + "S" + ", x" * levels + "\n")
 
+# The stack isn't covered by any proof, so these take the other recursions to the limit too.
+names = " ".join(f"x{n}" for n in range(levels))
+expect_round_trip("deep in one list", f"t: ∀ {names} : S, x0\n")
+expect_round_trip("deep in a shared sort", "t: ∀ x y : " + "¬" * (levels - 2) + "S, x\n")
+expect_round_trip("deep under a hint in use", "t: ∀ x : x, " + "∀ x : S, " * (levels - 1) + "x\n")
+for sort, letter in [("List" + " a" * (levels - 1), "xs"), ("a → " * (levels - 1) + "Prop", "P")]:
+    encoded = run("deep in choosing a letter", "encode", f"t: ∀ _0 : {sort}, _0\n")
+    printed = run("deep in choosing a letter", "catalog", encoded.stdout)
+    assert (printed.returncode, printed.stdout) == (0, f"t: ∀ {letter} : {sort}, {letter}\n")
+
+parts = " ∧ ".join(doubled("a", times) for times in (18, 17, 16, 15, 13, 8, 4, 3, 2, 1))
+million = f"¬a ∧ a ∧ {parts}"
+assert sum(million.count(symbol) for symbol in "a+∧¬") == 1_000_000
+expect_round_trip("a million symbols", f"t: {million}\n")
+
+for label, statement, reason in [
+    ("one symbol too many", f"¬{million}", "it has more than 1,000,000 symbols (see --max-symbols)"),
+    ("one level too many", "¬" * DEEPEST + "p", "it's more than 4,096 levels deep"),
+]:
+    encoded = run(label, "encode", f"before: a\nt: {statement}\nafter: b\n")
+    printed = run(label, "catalog", encoded.stdout)
+    assert (printed.returncode, printed.stdout) == (1, "before: a\nafter: b\n"), label
+    assert printed.stderr == f"theorems: t is left out: {reason}\n", printed.stderr
+
 variables = " ".join(f"x{n}" for n in range(4000))
 body = " ∧ ".join(doubled("x0", times) for times in (18, 17, 16, 15))
 expect_round_trip("4,000 hints over a huge body", f"t: ∀ {variables} : Nat, {body}\n")

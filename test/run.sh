@@ -24,3 +24,11 @@ sed '$d' archive > cut
 expect_exit 2 catalog cut
 test ! -s out
 grep -q 'cut short' err
+
+# A catalog that couldn't be written isn't a success.
+if [ -w /dev/full ]; then
+  code=0
+  "$PROGRAM" catalog archive > /dev/full 2> err || code=$?
+  test "$code" = 101
+  grep -q "couldn't write" err
+fi
