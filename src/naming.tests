@@ -19,6 +19,10 @@ test "a variable with no hint gets its sort's first free letter" {
   expect names("(∀ _a : Nat, 0) ∧ ∀ _a : Nat, 0") == "n n"
 }
 
+test "a letter's number keeps rising through the statement" {
+  expect names("(∀ _a _b : Group, 0) ∧ ∀ _a _b : Group, ∀ _c _d : Hom, 0") == "g g1 g g2 h h1"
+}
+
 test "a made-up name avoids every constant and hint in the statement" {
   expect names("∀ _a : Nat, _a = n") == "m"
   expect names("∀ _a : Set A, 0") == "B"

@@ -141,3 +141,18 @@ test "the encoder lets a binder or a prefix operator begin any operand but an ar
     }
   }
 }
+
+// A name that the archive's reader allows and the encoder doesn't would have its theorem left out.
+test "both sides allow just README.md's characters in a name" {
+  latin = "abcdefghijklmnopqrstuvwxyzABCDEFGHIJKLMNOPQRSTUVWXYZ"
+  letters = "{latin}αβγδεζηθικμνξοπρςστυφχψωΑΒΓΔΕΖΗΘΙΚΛΜΝΞΟΠΡΣΤΥΦΧΨΩ".char_list()
+  for code in 0..0x500 {
+    c = Char.of(u32(code)) else panic("these are all characters")
+    can_follow = letters.has(c) or c is '0'..='9' | '_' | '\''
+    for (word, is_allowed) in [("{c}a", letters.has(c)), ("a{c}a", can_follow)] {
+      encoded = Legacy.encode("t: {word}") catch _ { "" }
+      expect is_name(word) == is_allowed
+      expect (encoded == archive_of(["const {word}"])) == is_allowed
+    }
+  }
+}
