@@ -6,6 +6,9 @@
 - Is a hint part of "the same nameless structure"? It's taken not to be, since a hint that clashes
   has to change. Nor is the way that an archive shares its subexpressions.
 - When two hints clash with each other, either could give way. The outer variable keeps its hint.
+- Should there be a limit on a line's length? A name counts as one symbol however long it is, so one
+  of 100 KB that's shared 250,000 times is within the limits, and needs a line of 25 GB. Running out
+  of memory ends the whole catalog. SPEC.md gives no limit, and none was added.
 
 ## Rules that must always hold
 1. Every statement that I see printed encodes back to exactly the structure that's stored.
@@ -13,6 +16,8 @@
 3. The name that I gave a variable is kept, unless it would hide something that's needed.
 4. No statement has more parentheses than it needs.
 5. No theorem goes missing in silence: each is printed, or I'm told why not and the command fails.
+6. A theorem is left out only for a reason that README.md gives, and the one that I'm told is true.
+7. Operators group as README.md's table says, both in what's printed and in what's encoded.
 
 ## Other rules
 - A variable with no hint, or whose hint clashes, gets its sort's first free letter: Nat n m k, Int
@@ -23,10 +28,13 @@
   statement. When none is, the first gets a number, which keeps rising through the statement.
 - A hint may hide a name that isn't needed in its scope, as in `∀ x : S, P x → ∀ x : S, Q x`.
 - Neighboring binders of one kind and sort are listed together, unless the sort has a binder or
-  mentions the earlier variable's name, or the two have the same name.
+  mentions the earlier variable's name, or the two have the same name. They stay apart even if that
+  repeats the parentheses in the sort.
 - Where one pair of parentheses could go in several places, it goes around the binder or the prefix
   operator that needs it: `p ∧ (∀ x : S, q) ∨ r`.
 - Theorems are printed in the archive's order, one to a line however long, even if two share a name.
 - A numeral keeps its digits, so `007` and `7` are different statements.
-- The limits on a statement's size and depth aren't in SPEC.md. They're there so that one theorem
-  can't use up the memory or the stack and lose the rest of the catalog. `encode` has neither.
+- The limits on a statement's size and depth aren't in SPEC.md. They're there so that sharing and
+  nesting can't use up the memory or the stack and lose the rest of the catalog. `encode` has
+  neither.
+- If several reasons for leaving a theorem out are true, only the first that's met is reported.

@@ -21,10 +21,12 @@ In this archive, the hints would give `∀ x, ∃ x, x < x` and `∃ e, e < e`:
     unbounded: ∀ x : Real, ∃ y : Real, x < y
     above_e: ∃ x : Real, e < x
 
-`catalog` exits with 1 if it left a theorem out, and says why on standard error. That happens when
-a variable has no binder, or a statement is over 4,096 levels deep, or expands to over a million
-symbols, which `--max-symbols N` changes. Both commands exit with 2, and print nothing, if the file
-can't be read or a line of it is malformed.
+`catalog` exits with 1 if it left a theorem out, and says why on standard error. That happens when a
+variable has no binder, or a statement is over 4,096 levels deep, or expands to over a million
+symbols, which `--max-symbols N` changes. A symbol is one of the archive's nodes, and a shared one
+counts at each use. A line that fails the encoder's check is left out too, though that would be a
+bug. Both commands exit with 2, and print nothing, if the file can't be read or a line of it is
+malformed.
 
 ## Statements
 A source file or a catalog has a line `name: statement` for each theorem. A name is a Latin or Greek
@@ -65,21 +67,37 @@ both kinds of file, blank lines and lines that begin with `#` are skipped.
 | `theorem add_comm 7` | A theorem and its statement. |
 
 ## What's proved, checked and tested
-**Proved,** for any expanded statement that the naming step returns an answer for:
-- No name hides a variable or a constant that's needed in its scope: each name, read as its
-  innermost binder or else as a constant, stands for just what was stored there.
-- A hint is dropped only if the binder's body couldn't be written at all under that name, given the
-  names outside it. A made-up name is never one that a binder in its body has as its hint.
+**Proved,** for any archive that `catalog` accepts, from the file's text to the printed line:
+- Reading skips no theorem, and takes each node and hint as it's written. Expanding changes nothing.
+- No name hides a variable or a constant that's needed in its scope: each name in the line, read as
+  its innermost binder or else as a constant, stands for just what was stored there.
+- A variable's name in the line is its hint in the archive, unless the binder's body couldn't be
+  written at all under that name, given the names outside it. A made-up name is never one that a
+  binder in its body has as its hint.
+- The line follows the grammar in src/grammar.stet, and no other way of putting parentheses around
+  the same symbols has fewer. That takes as given which variables are listed together.
+- Each theorem is either printed or reported, in order, and `catalog` doesn't exit with 0 unless all
+  were printed. No line is printed unless the encoder's check passed.
+- A theorem is left out just when it has a variable with no binder, is too deep or too large, or
+  fails that check. The report is for that theorem, and its reason is true of it.
+- Expanding, naming and printing always end, and never panic, so one theorem can't lose the rest.
+  That doesn't cover running out of stack or memory, a letter's number passing 2^63, or a crash on
+  the Rust side.
 
-**Checked on every run:** each printed line encodes back to its theorem's name and structure. The
-Rust side does that from its own reading of the archive. It's proved that `catalog` prints no line
-without that check passing, that each theorem it read is either printed or reported, and that it
-doesn't exit with 0 unless all of those were printed.
+**Checked on every run,** by the Rust side, from its own reading of the archive: each printed line
+encodes back to its theorem's name and structure, and each variable has its hint, unless its body
+needs a constant of that name or an outer variable that kept the same hint. It's this check, and no
+proof, that shows that a line can be read in only one way.
 
-**Only tested:** the Rust code, reading and expanding archives, the choice of letters, and turning
-the named statement into text. Random statements are compared with the old reader's, and small ones
-with every way of placing their parentheses, to show that none has fewer.
+**Only tested:**
+- The Rust code, including `encode`, and that its check accepts every line that it should.
+- That the table above is the one in use. The tests read it from this file, and compare it with the
+  table that the printer and its proof share, and separately with how the encoder groups every pair
+  of operators. Random statements show that src/grammar.stet allows just what the encoder does.
+- Which archives are accepted or refused, the wording of each report, and the options.
+- The choice of letters, and which variables are listed together.
+- That 4,096 levels fit on the stack.
 
-100,000 short theorems take about 3 seconds, and a statement of a million symbols usually under
+100,000 short theorems take about 2 seconds, and a statement of a million symbols usually under
 one. Each binder whose hint is already in use costs a search of its body, so the worst case tried,
 4,000 nested binders with one hint around a million symbols, takes a minute and a half.
