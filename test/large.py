@@ -89,3 +89,27 @@ for label, nodes, reason in [
     refused = run(label, "catalog", archive_of(nodes))
     assert (refused.returncode, refused.stdout) == (1, ""), label
     assert reason in refused.stderr, refused.stderr
+
+
+def seconds_for(command, text):
+    start = time.monotonic()
+    done = subprocess.run(
+        [os.environ["PROGRAM"], command, "-"], input=text.encode(), capture_output=True
+    )
+    assert (done.returncode, done.stderr) == (0, b""), done.stderr
+    return time.monotonic() - start
+
+
+def expect_times_to_add(label, command, make, depth, size):
+    """`make(depth, size)` nests a large part deeply. That should take about as long as the nesting
+    and the part do separately, and not the product of the two."""
+    apart = seconds_for(command, make(depth, 1)) + seconds_for(command, make(1, size))
+    together = seconds_for(command, make(depth, size))
+    assert together < 5 * apart + 1, f"{label}: {together:.1f} s, but {apart:.1f} s apart"
+
+
+def implications(depth, size):
+    return "t: " + "p → " * depth + "(∀ x : S, x) + " * size + "p\n"
+
+
+expect_times_to_add("binders after many implications", "encode", implications, 100_000, 100_000)
