@@ -100,16 +100,43 @@ def seconds_for(command, text):
     return time.monotonic() - start
 
 
-def expect_times_to_add(label, command, make, depth, size):
-    """`make(depth, size)` nests a large part deeply. That should take about as long as the nesting
-    and the part do separately, and not the product of the two."""
-    apart = seconds_for(command, make(depth, 1)) + seconds_for(command, make(1, size))
-    together = seconds_for(command, make(depth, size))
-    assert together < 5 * apart + 1, f"{label}: {together:.1f} s, but {apart:.1f} s apart"
+def expect_times_to_add(command, nestings, parts, depth, size):
+    """Puts each large part deep inside each nesting. That should take about as long as the two do
+    separately, and not the product of their sizes."""
+    too_slow = []
+    for nesting, nest in nestings.items():
+        for part, make in parts.items():
+            apart = seconds_for(command, nest(depth, make(1)))
+            apart += seconds_for(command, nest(1, make(size)))
+            together = seconds_for(command, nest(depth, make(size)))
+            if together > 5 * apart + 1:
+                too_slow.append(f"{part} in {nesting}: {together:.1f} s, but {apart:.1f} s apart")
+    assert not too_slow, "\n".join(too_slow)
 
 
-def implications(depth, size):
-    return "t: " + "p → " * depth + "(∀ x : S, x) + " * size + "p\n"
+def between(opening, closing):
+    return lambda depth, part: f"t: {opening * depth}{part}{closing * depth}\n"
 
 
-expect_times_to_add("binders after many implications", "encode", implications, 100_000, 100_000)
+def sum_of(operand):
+    return lambda size: " + ".join([operand] * size)
+
+
+expect_times_to_add(
+    "encode",
+    nestings={
+        "implications": between("p → ", ""),
+        "prefixes": between("¬", ""),
+        "parentheses": between("(", ")"),
+        "bodies": between("∀ x : S, ", ""),
+        "sorts": between("∀ x : ", ", x"),
+    },
+    parts={
+        "names": sum_of("x"),
+        "prefixes": sum_of("-1"),
+        "binders": sum_of("(∀ x : S, x)"),
+        "lists": sum_of("(∀ x y : S, x)"),
+    },
+    depth=100_000,
+    size=100_000,
+)
