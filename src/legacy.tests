@@ -34,6 +34,7 @@ test "operators group by their levels, and a binder reaches as far as it can" {
     ("f -x", "f - x"),
     ("a * ¬b + c ∧ d", "(a * (¬(b + c))) ∧ d"),
     ("a ∧ ∀ x : S → T, b ↔ x", "a ∧ (∀ x : (S → T), (b ↔ x))"),
+    ("∀ a : ∀ x y : S, ∃ z : S, z, a", "∀ a : (∀ x : S, (∀ y : S, (∃ z : S, z))), a"),
     ("λ α : Type, λ x y : α, x", "λ α : Type, (λ x : α, (λ y : α, x))"),
   )
   expect Legacy.encode("t: {plain}") == Legacy.encode("t: {explicit}")

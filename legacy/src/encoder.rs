@@ -23,8 +23,15 @@ pub fn encode_line(line: &str, archive: &mut Archive) -> Result<(String, Id), St
         [Token::Name(name), Token::Symbol(':'), ..] if !name.starts_with('_') => name,
         _ => return Err("expected a theorem's name and a colon".into()),
     };
-    let scope = HashMap::new();
-    let parser = Parser { tokens, at: 2, waiting: Vec::new(), scope, depth: 0, archive };
+    let parser = Parser {
+        tokens,
+        at: 2,
+        waiting: Vec::new(),
+        scope: HashMap::new(),
+        depth: 0,
+        is_in_shared_sort: false,
+        archive,
+    };
     Ok((name.into(), parser.statement()?))
 }
 
@@ -35,7 +42,6 @@ enum Waiting<'a> {
     Sort {
         kind: &'static Operator,
         names: Range<usize>,
-        is_shared: bool,
     },
     Body {
         kind: &'static Operator,
@@ -53,6 +59,8 @@ struct Parser<'a> {
     /// For each name, the depths of the open binders that introduce it, with the innermost last.
     scope: HashMap<&'a str, Vec<usize>>,
     depth: usize,
+    /// Such a sort can't have a binder in it, so there's never more than one open.
+    is_in_shared_sort: bool,
     archive: &'a mut Archive,
 }
 
@@ -82,7 +90,7 @@ impl<'a> Parser<'a> {
             match (self.waiting.pop(), token) {
                 (None, Token::End) => return Ok(value),
                 (Some(Waiting::Parenthesis), Token::Symbol(')')) => {}
-                (Some(Waiting::Sort { kind, names, .. }), Token::Symbol(',')) => {
+                (Some(Waiting::Sort { kind, names }), Token::Symbol(',')) => {
                     self.begin_body(kind, names, value);
                     value = self.operand()?;
                 }
@@ -137,15 +145,11 @@ impl<'a> Parser<'a> {
             token => return Err(token.unexpected("':'")),
         }
         // A shared sort is read once for each name, so nesting them would take exponential time.
-        let enclosing = self.waiting.iter().rev().find_map(|waiting| match waiting {
-            Waiting::Sort { is_shared, .. } => Some(*is_shared),
-            Waiting::Body { .. } => Some(false),
-            _ => None,
-        });
-        if enclosing == Some(true) {
+        if self.is_in_shared_sort {
             return Err("variables can't share a sort that has a binder in it".into());
         }
-        self.waiting.push(Waiting::Sort { kind, is_shared: names.len() > 1, names });
+        self.is_in_shared_sort = names.len() > 1;
+        self.waiting.push(Waiting::Sort { kind, names });
         Ok(())
     }
 
@@ -157,9 +161,10 @@ impl<'a> Parser<'a> {
         self.depth += 1;
         self.waiting.push(Waiting::Body { kind, name, sort });
         names.start += 1;
+        self.is_in_shared_sort = !names.is_empty();
         if !names.is_empty() {
             self.at = names.end + 1;
-            self.waiting.push(Waiting::Sort { kind, names, is_shared: true });
+            self.waiting.push(Waiting::Sort { kind, names });
         }
     }
 
