@@ -39,6 +39,19 @@ test "each reason has its own words, and the theorem after it is still printed" 
   ]
 }
 
+test "a long name that's shared many times is left out, and the next theorem is printed" {
+  var text = "nameless 1\n0 num 1\n1 const {"a".repeat(10_000)}\n"
+  for number in 2..=9 { text.add("{number} add {number - 1} {number - 1}\n") }
+  text.add("theorem long 9\ntheorem short 0\nend\n")
+
+  expect not print(archive.parse(text), Checker.open(text), 1000)
+  expect Stdout.out == "short: 1\n"
+  expect Log.lines == [
+    "theorems: long is left out: its names and numerals take more than 100,000 bytes"
+      + " (see --max-symbols)",
+  ]
+}
+
 fn entry_of(text: Str) -> Text {
   stored = archive.parse(text)
   readable_entry(stored, stored.theorems[0], 1000)
