@@ -72,6 +72,25 @@ test "a printed statement encodes back, and the old reader sees no change in it"
   }
 }
 
+// A line is held whole, on both sides, so its size is what bounds the memory for one theorem.
+test "the limit on symbols bounds a line's size, whichever words are long" (seed: u64) {
+  var rng = random.new(seed)
+  kind = each("const", "num", "forall", "exists", "lambda")
+  first = if kind == "num" { "2" } else { "x" }
+  for operators in 0..40 {
+    size = rng.below(3000) + 1
+    text = random_archive(edit rng, operators)
+    stored = archive.parse(text.replace(" {kind} {first}", " {kind} {first.repeat(size)}"))
+    max_symbols = 2 * operators + 1
+    entry = readable_entry(stored, stored.theorems[0], max_symbols) catch _ {
+      expect size > 100
+      continue
+    }
+
+    expect entry.size <= 150 * max_symbols
+  }
+}
+
 // Returns the text once for each choice of which pairs of parentheses to keep.
 fn every_bracketing(text: Str) -> List<Text> {
   var versions = List<Text>()
