@@ -6,9 +6,9 @@
 - Is a hint part of "the same nameless structure"? It's taken not to be, since a hint that clashes
   has to change. Nor is the way that an archive shares its subexpressions.
 - When two hints clash with each other, either could give way. The outer variable keeps its hint.
-- Should there be a limit on a line's length? A name counts as one symbol however long it is, so one
-  of 100 KB that's shared 250,000 times is within the limits, and needs a line of 25 GB. Running out
-  of memory ends the whole catalog. SPEC.md gives no limit, and none was added.
+- Are a million symbols, 100 MB of names and 4,096 levels enough for one statement? SPEC.md gives no
+  limits. Without them, an archive of a few KB can use up the memory or the stack, and lose the rest
+  of the catalog. `--max-symbols` raises the first two together.
 
 ## Rules that must always hold
 1. Every statement that I see printed encodes back to exactly the structure that's stored.
@@ -34,7 +34,5 @@
   operator that needs it: `p ∧ (∀ x : S, q) ∨ r`.
 - Theorems are printed in the archive's order, one to a line however long, even if two share a name.
 - A numeral keeps its digits, so `007` and `7` are different statements.
-- The limits on a statement's size and depth aren't in SPEC.md. They're there so that sharing and
-  nesting can't use up the memory or the stack and lose the rest of the catalog. `encode` has
-  neither.
+- `encode` has no limit on a statement's size or depth.
 - If several reasons for leaving a theorem out are true, only the first that's met is reported.

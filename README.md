@@ -24,9 +24,10 @@ In this archive, the hints would give `∀ x, ∃ x, x < x` and `∃ e, e < e`:
 `catalog` exits with 1 if it left a theorem out, and says why on standard error. That happens when a
 variable has no binder, or a statement is over 4,096 levels deep, or expands to over a million
 symbols, which `--max-symbols N` changes. A symbol is one of the archive's nodes, and a shared one
-counts at each use. A line that fails the encoder's check is left out too, though that would be a
-bug. Both commands exit with 2, and print nothing, if the file can't be read or a line of it is
-malformed.
+counts at each use. Its names and numerals may take 100 bytes for each symbol that's allowed, so 100
+MB by default, where a variable counts as its hint. A line that fails the encoder's check is left
+out too, though that would be a bug. Both commands exit with 2, and print nothing, if the file can't
+be read or a line of it is malformed.
 
 ## Statements
 A source file or a catalog has a line `name: statement` for each theorem. A name is a Latin or Greek
@@ -78,8 +79,8 @@ both kinds of file, blank lines and lines that begin with `#` are skipped.
   the same symbols has fewer. That takes as given which variables are listed together.
 - Each theorem is either printed or reported, in order, and `catalog` doesn't exit with 0 unless all
   were printed. No line is printed unless the encoder's check passed.
-- A theorem is left out just when it has a variable with no binder, is too deep or too large, or
-  fails that check. The report is for that theorem, and its reason is true of it.
+- A theorem is left out just when it has a variable with no binder, is too deep, has too many
+  symbols or bytes, or fails that check. The report is for that theorem, and its reason is true of it.
 - Expanding, naming and printing always end, and never panic, so one theorem can't lose the rest.
   That doesn't cover running out of stack or memory, a letter's number passing 2^63, or a crash on
   the Rust side.
@@ -96,7 +97,8 @@ proof, that shows that a line can be read in only one way.
   of operators. Random statements show that src/grammar.stet allows just what the encoder does.
 - Which archives are accepted or refused, the wording of each report, and the options.
 - The choice of letters, and which variables are listed together.
-- That 4,096 levels fit on the stack.
+- That 4,096 levels fit on the stack, and that the limits keep a line to 150 bytes for each symbol
+  that's allowed.
 
 100,000 short theorems take about 2 seconds, and a statement of a million symbols usually under
 one. Each binder whose hint is already in use costs a search of its body, so the worst case tried,

@@ -1,6 +1,6 @@
 // Reads an archive, and expands its shared subexpressions. README.md describes the format.
 import ./syntax { Binder, Infix, Prefix, is_name, is_numeral }
-import ./term { Term, deepest, is_closed, level_count, symbol_count }
+import ./term { Term, byte_count, deepest, is_closed, level_count, symbol_count }
 
 // A Term whose parts are the numbers of earlier nodes.
 type Node =
@@ -204,15 +204,27 @@ fn Archive.earlier(self, word: Str) -> Size {
   fail Flaw.not_earlier
 }
 
-pub type Unexpandable = loose_variable | too_large | too_deep
+pub type Unexpandable = loose_variable | too_large | too_long | too_deep
 
 // The reasons for leaving a theorem out, as README.md gives them.
 pub spec fn is_true_of(reason: Unexpandable, statement: Term, max_symbols: Int) -> Bool {
   match reason {
     :loose_variable => not is_closed(statement, 0)
     :too_large => symbol_count(statement) > max_symbols
+    :too_long => byte_count(statement, []) > 100 * max_symbols
     :too_deep => level_count(statement) > 4096
   }
+}
+
+// A name can be any length, and is written out at each use, so counting symbols isn't enough.
+pub fn max_bytes(max_symbols: Size) -> Int { 100 * max_symbols }
+
+// How much more a statement may expand to.
+data Room { symbols: Size, bytes: Int }
+
+fn Room.use_bytes(edit self, size: Size) {
+  if size > @bytes { fail Unexpandable.too_long }
+  @bytes -= size
 }
 
 // A few dozen nodes can stand for more symbols than would fit in any memory, hence `max_symbols`.
@@ -227,53 +239,69 @@ pub fn Archive.expand(self, theorem: Theorem, max_symbols: Size) -> Term {
   claim fails == any reason: Unexpandable { is_true_of(reason, stored, max_symbols) }
   claim if fails reason { is_true_of(reason, stored, max_symbols) }
 
-  var symbols_left = max_symbols
-  @expand_node(theorem.root, 0, deepest, edit symbols_left)
+  var hint_sizes = List<Size>(), room = Room { symbols: max_symbols, bytes: max_bytes(max_symbols) }
+  @expand_node(theorem.root, deepest, edit hint_sizes, edit room)
 }
 
-// `binders` is how many are around this use of the node. Another use may have fewer.
+// `hint_sizes` is for the binders around this use of the node. Another use may have others.
 fn Archive.expand_node(
   self,
   number: Size,
-  binders: Size,
   levels_left: Size,
-  edit symbols_left: Size,
+  edit hint_sizes: List<Size>,
+  edit room: Room,
 ) -> Term {
-  proved require number < @nodes.size and binders + levels_left <= deepest
+  proved require number < @nodes.size and room.bytes >= 0
   decreases levels_left
   spec stored = unshared(@nodes, number)
   claim if succeeds {
     result == stored
-      and is_closed(stored, binders)
+      and hint_sizes == old hint_sizes
+      and is_closed(stored, hint_sizes.size)
       and level_count(stored) <= levels_left
-      and symbols_left == old symbols_left - symbol_count(stored)
+      and room.symbols == old room.symbols - symbol_count(stored)
+      and room.bytes == old room.bytes - byte_count(stored, hint_sizes)
+      and room.bytes >= 0
   }
 
-  claim if fails :loose_variable { not is_closed(stored, binders) }
-  claim if fails :too_large { symbol_count(stored) > old symbols_left }
+  claim if fails :loose_variable { not is_closed(stored, (old hint_sizes).size) }
+  claim if fails :too_large { symbol_count(stored) > old room.symbols }
+  claim if fails :too_long { byte_count(stored, old hint_sizes) > old room.bytes }
   claim if fails :too_deep { level_count(stored) > levels_left }
 
   if levels_left == 0 { fail Unexpandable.too_deep }
-  if symbols_left == 0 { fail Unexpandable.too_large }
-  symbols_left -= 1
+  if room.symbols == 0 { fail Unexpandable.too_large }
+  room.symbols -= 1
   below = levels_left - 1
   match @nodes[number] {
-    :variable(index) if index < binders => :variable(index)
-    :variable(_) => fail Unexpandable.loose_variable
-    :constant(name) => :constant(name)
-    :numeral(digits) => :numeral(digits)
+    :variable(index) => {
+      size = hint_sizes.get(hint_sizes.size - 1 - index) else fail Unexpandable.loose_variable
+      room.use_bytes(size)
+      :variable(index)
+    }
+    :constant(name) => {
+      room.use_bytes(name.size)
+      :constant(name)
+    }
+    :numeral(digits) => {
+      room.use_bytes(digits.size)
+      :numeral(digits)
+    }
     :prefix(operator, operand) =>
-      :prefix(operator, @expand_node(operand, binders, below, edit symbols_left))
+      :prefix(operator, @expand_node(operand, below, edit hint_sizes, edit room))
     :infix(operator, left, right) => :infix(
       operator,
-      @expand_node(left, binders, below, edit symbols_left),
-      @expand_node(right, binders, below, edit symbols_left),
+      @expand_node(left, below, edit hint_sizes, edit room),
+      @expand_node(right, below, edit hint_sizes, edit room),
     )
-    :binder(kind, hint, sort, body) => :binder(
-      kind,
-      hint,
-      @expand_node(sort, binders, below, edit symbols_left),
-      @expand_node(body, binders + 1, below, edit symbols_left),
-    )
+    :binder(kind, hint, sort, body) => {
+      size = hint?.size else 0
+      room.use_bytes(size)
+      expanded_sort = @expand_node(sort, below, edit hint_sizes, edit room)
+      hint_sizes.push(size)
+      expanded_body = @expand_node(body, below, edit hint_sizes, edit room)
+      _ = hint_sizes.pop()
+      :binder(kind, hint, expanded_sort, expanded_body)
+    }
   }
 }

@@ -65,6 +65,19 @@ test "expansion stops at the limit on symbols" {
   expect expand_last(huge, 1000) fails :too_large
 }
 
+test "expansion stops at 100 bytes of names and numerals for each symbol that's allowed" {
+  // Each has `size` bytes of them, and at most 5 symbols.
+  size = each(500, 501)
+  nodes: List<Text> = each(
+    ["const {"a".repeat(size)}"],
+    ["num {"1".repeat(size)}"],
+    ["const {"α".repeat(125)}", "num {"1".repeat(size - 250)}", "add 0 1"],
+    ["const {"S".repeat(size - 300)}", "var 0", "add 1 1", "forall {"x".repeat(100)} 0 2"],
+    ["const {"S".repeat(size)}", "var 0", "forall _ 0 1"],
+  )
+  if size == 500 { _ = expand_last(nodes, 5) } else { expect expand_last(nodes, 5) fails :too_long }
+}
+
 test "expansion stops at the limit on depth" {
   chain = List.filled_by(4097, n => if n == 0 { "num 1" } else { "neg {n - 1}" })
   expect expand_last(chain[..4096]) is :prefix(_, _)

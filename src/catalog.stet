@@ -1,6 +1,6 @@
 // Prints an archive's theorems, each one only after the Rust encoder has confirmed it.
 import system
-import ./archive { Archive, Theorem, Unexpandable, is_true_of }
+import ./archive { Archive, Theorem, Unexpandable, is_true_of, max_bytes }
 import ./grammar { Written, has_fewest_parentheses, is_grammatical, reading, spelling }
 import ./legacy { Checker }
 import ./naming { keeps_hints, means }
@@ -103,6 +103,9 @@ fn explain(reason: Reason, max_symbols: Size) -> Text {
     :unexpandable(:loose_variable) => "it has a variable that nothing introduces"
     :unexpandable(:too_large) =>
       "it has more than {max_symbols.with_commas()} symbols (see --max-symbols)"
+    :unexpandable(:too_long) =>
+      "its names and numerals take more than {max_bytes(max_symbols).with_commas()} bytes"
+        + " (see --max-symbols)"
     :unexpandable(:too_deep) => "it's more than {deepest.with_commas()} levels deep"
     :hint_dropped => "its readable form drops a hint, which is a bug in this program"
     :different => "its readable form doesn't encode back to it, which is a bug in this program"

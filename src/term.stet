@@ -35,6 +35,23 @@ pub spec fn symbol_count(term: Term) -> Int {
   }
 }
 
+// The size of the constants, numerals and hints, where a variable counts as its binder's hint.
+// `hint_sizes` is for the binders around the term, with the innermost last.
+pub spec fn byte_count(term: Term, hint_sizes: [Size]) -> Int {
+  claim result >= 0
+
+  match term {
+    :variable(index) => hint_sizes.get(hint_sizes.size - 1 - index) else 0
+    :constant(word) | :numeral(word) => word.size
+    :prefix(_, operand) => byte_count(operand, hint_sizes)
+    :infix(_, left, right) => byte_count(left, hint_sizes) + byte_count(right, hint_sizes)
+    :binder(_, hint, sort, body) => {
+      size = hint?.size else 0
+      size + byte_count(sort, hint_sizes) + byte_count(body, hint_sizes + [size])
+    }
+  }
+}
+
 pub spec fn level_count(term: Term) -> Int {
   claim result >= 1
 

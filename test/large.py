@@ -61,6 +61,11 @@ million = f"¬a ∧ a ∧ {parts}"
 assert sum(million.count(symbol) for symbol in "a+∧¬") == 1_000_000
 expect_round_trip("a million symbols", f"t: {million}\n")
 
+# This is at both limits at once.
+words = million.count("a")
+padding = "b" * (100_000_000 - 199 * words)
+expect_round_trip("100 MB of names", f"t: ¬{padding}{million.replace('a', 'a' * 199)[1:]}\n")
+
 for label, statement, reason in [
     ("one symbol too many", f"¬{million}", "it has more than 1,000,000 symbols (see --max-symbols)"),
     ("one level too many", "¬" * DEEPEST + "p", "it's more than 4,096 levels deep"),
@@ -82,8 +87,15 @@ printed = run("200,000 made-up names", "catalog", archive_of(nodes))
 assert (printed.returncode, printed.stderr) == (0, ""), printed.stderr
 assert printed.stdout.startswith("t: ∀ n m k n1 n2 ")
 
+# Each of the long words would make a line of 26 GB.
+long = "a" * 100_000
+doublings = [f"add {n} {n}" for n in range(18)]
+too_long = "its names and numerals take more than 100,000,000 bytes"
 for label, nodes, reason in [
     ("2^200 symbols", ["num 1"] + [f"add {n} {n}" for n in range(200)], "has more than 1,000,000"),
+    ("a long name", [f"const {long}"] + doublings, too_long),
+    ("a long numeral", [f"num {'1' * len(long)}"] + doublings, too_long),
+    ("a long hint", ["var 0"] + doublings + ["const S", f"forall {long} 19 18"], too_long),
     ("a million levels", ["num 1"] + [f"neg {n}" for n in range(1_000_000)], "4,096 levels deep"),
 ]:
     refused = run(label, "catalog", archive_of(nodes))
