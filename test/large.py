@@ -152,3 +152,7 @@ expect_times_to_add(
     depth=100_000,
     size=100_000,
 )
+
+start = time.monotonic()
+expect_round_trip("4,000 of one hint over a huge body", f"t: {'∀ x : S, ' * 4000}{doubled('x', 18)}\n")
+assert time.monotonic() - start < 10, "one hint, repeated, makes naming slow"
