@@ -153,6 +153,35 @@ expect_times_to_add(
     size=100_000,
 )
 
-start = time.monotonic()
-expect_round_trip("4,000 of one hint over a huge body", f"t: {'∀ x : S, ' * 4000}{doubled('x', 18)}\n")
-assert time.monotonic() - start < 10, "one hint, repeated, makes naming slow"
+expect_round_trip("4,000 of one hint", f"t: {'∀ x : S, ' * 4000}{doubled('x', 18)}\n")
+
+
+def under(binder, first="", last=""):
+    """Makes archives in which a variable that's written as `x_2` has the hint `x`."""
+
+    def nest(depth, part):
+        source = f"t: {first}{''.join(binder.format(n) for n in range(depth))}{part}{last}\n"
+        command = [os.environ["PROGRAM"], "encode", "-"]
+        return subprocess.check_output(command, input=source, encoding="utf-8").replace("_2 ", " ")
+
+    return nest
+
+
+expect_times_to_add(
+    "catalog",
+    nestings={
+        "no hints": under("∀ _a : S, "),
+        "different hints": under("∀ x{} : S, "),
+        "one hint": under("∀ x : S, "),
+        "a hint that hides a constant": under("∀ e_2 : S, ", last=" = e"),
+        "a hint that hides a variable": under("∀ v_2 : S, ", first="∀ v : S, ", last=" = v"),
+        "a hint that's a constant outside": under("∀ c : S, ", first="c ∧ "),
+    },
+    parts={
+        "names": lambda times: doubled("x", times),
+        "binders with no hint": lambda times: doubled("(∀ _b : S, _b)", times),
+        "binders with a hint": lambda times: doubled("(∀ x : S, x)", times),
+    },
+    depth=4000,
+    size=16,
+)
