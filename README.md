@@ -101,5 +101,4 @@ proof, that shows that a line can be read in only one way.
   that's allowed.
 
 100,000 short theorems take about 2 seconds, and a statement of a million symbols usually under
-one. Each binder whose hint is already in use costs a search of its body, so the worst case tried,
-4,000 nested binders with one hint around a million symbols, takes a minute and a half.
+one. The slowest one tried, 200,000 binders with long hints inside 4,000 more, takes 3 seconds.

@@ -4,6 +4,7 @@
 part proofs/naming
 
 import ./letters
+import ./outline { Need, Outline, needs }
 import ./syntax { Binder, Infix, Prefix }
 import ./term { Term, deepest, is_closed, level_count }
 
@@ -93,7 +94,8 @@ pub fn choose_names(statement: Term) -> Named {
   var given = Given {}, scope = List<Text>(), numbers = Map<Text, Int>()
   given.collect(statement)
   proof nothing_hidden_at_first(statement, 0)
-  name_term(statement, given, edit scope, edit numbers)
+  outline = Outline(statement)
+  name_term(statement, outline.root(), outline, given, edit scope, edit numbers)
 }
 
 fn Given.collect(edit self, term: Term) {
@@ -121,13 +123,16 @@ fn Given.collect(edit self, term: Term) {
   }
 }
 
+// `at` is the term's position in the statement's outline.
 fn name_term(
   term: Term,
+  at: Int,
+  outline: Outline,
   given: Given,
   edit scope: List<Text>,
   edit numbers: Map<Text, Int>,
 ) -> Named {
-  proved require is_closed(term, scope.size) and level_count(term) <= deepest
+  proved require is_closed(term, scope.size) and outline.has_at(at, term, scope.size)
   proved require is_collected(term, given) and is_visible(term, scope, 0)
   claim scope == old scope
   claim means(result, old scope, term) and keeps_hints(result, old scope, term)
@@ -137,15 +142,17 @@ fn name_term(
     :constant(name) => :name(name)
     :numeral(digits) => :numeral(digits)
     :prefix(operator, operand) =>
-      :prefix(operator, name_term(operand, given, edit scope, edit numbers))
+      :prefix(operator, name_term(operand, at - 1, outline, given, edit scope, edit numbers))
     :infix(operator, left, right) => {
-      named_left = name_term(left, given, edit scope, edit numbers)
-      named_right = name_term(right, given, edit scope, edit numbers)
+      named_left = name_term(left, outline.before(at - 1), outline, given, edit scope, edit numbers)
+      named_right = name_term(right, at - 1, outline, given, edit scope, edit numbers)
       :infix(operator, named_left, named_right)
     }
     :binder(kind, hint, sort, body) => {
-      named_sort = name_term(sort, given, edit scope, edit numbers)
-      name: Text = if hint is some(wanted) and not clashes(wanted, body, given, scope) {
+      named_sort = name_term(sort, outline.before(at - 1), outline, given, edit scope, edit numbers)
+      proof if hint is some(wanted) { only_its_meaning_is_hidden(wanted, body, scope, 1) }
+      name: Text = if hint is some(wanted)
+          and not outline.has_need(at - 1, meaning(wanted, scope)) {
         wanted
       } else {
         make_up_name(sort, given, scope, edit numbers)
@@ -155,40 +162,16 @@ fn name_term(
       proof stays_visible(name, body, scope, 0)
       proof if hint is some(wanted) { hiding_is_unwritable(wanted, body, scope) }
       scope.push(name)
-      named_body = name_term(body, given, edit scope, edit numbers)
+      named_body = name_term(body, at - 1, outline, given, edit scope, edit numbers)
       _ = scope.pop()
       :binder(kind, name, named_sort, named_body)
     }
   }
 }
 
-// Returns whether a binder with this name would hide something that its body needs. Most names
-// aren't in use at all, and testing that first saves a search of the body.
-fn clashes(name: Text, body: Term, given: Given, scope: [Text]) -> Bool {
-  proved require is_closed(body, scope.size + 1) and level_count(body) < deepest
-  proved require is_collected(body, given)
-  claim result == hides(name, body, scope, 1)
-
-  proof unused_name_hides_nothing(name, body, scope, 1)
-  is_in_use(name, given, scope) and would_hide(name, body, scope, 1)
-}
-
-// Returns whether `term` uses a constant, or a variable of `scope`, that's called `name`. There are
-// `depth` more binders between the scope and the term.
-fn would_hide(name: Text, term: Term, scope: [Text], depth: Size) -> Bool {
-  proved require is_closed(term, scope.size + depth) and depth + level_count(term) <= deepest
-  claim result == hides(name, term, scope, depth)
-
-  match term {
-    :variable(index) => index >= depth and scope[scope.size - 1 - (index - depth)] == name
-    :constant(constant) => constant == name
-    :numeral(_) => false
-    :prefix(_, operand) => would_hide(name, operand, scope, depth)
-    :infix(_, left, right) =>
-      would_hide(name, left, scope, depth) or would_hide(name, right, scope, depth)
-    :binder(_, _, sort, body) =>
-      would_hide(name, sort, scope, depth) or would_hide(name, body, scope, depth + 1)
-  }
+// Returns what a name stands for in this scope, which is what a new binder with it would hide.
+fn meaning(name: Text, scope: [Text]) -> Need {
+  if scope.find_last(name) is some(outer) { :variable(outer) } else { :constant(name) }
 }
 
 // Returns the sort's first free letter, or else its first letter with a number. `numbers` has the
@@ -217,9 +200,5 @@ fn out_of_numbers() -> never { panic("a letter has had every number") }
 
 // A made-up name avoids the hints too, so that it's never the reason why one is dropped.
 fn is_free(name: Text, given: Given, scope: [Text]) -> Bool {
-  not given.hints.has(name) and not is_in_use(name, given, scope)
-}
-
-fn is_in_use(name: Text, given: Given, scope: [Text]) -> Bool {
-  given.constants.has(name) or scope.has(name)
+  not given.hints.has(name) and not given.constants.has(name) and not scope.has(name)
 }

@@ -1,5 +1,5 @@
-// Why the chosen names mean what the numbers did. As in `would_hide`, `depth` counts the binders
-// between a scope and a term, which have no names yet.
+// Why the chosen names mean what the numbers did. `depth` counts the binders between a scope and a
+// term, which have no names yet.
 part of naming
 
 spec fn has_constant(term: Term, name: Text) -> Bool {
@@ -52,6 +52,11 @@ proof fn nothing_hidden_at_first(term: Term, depth: Int) { claim is_visible(term
 
 proof fn unused_name_hides_nothing(name: Text, term: Term, scope: [Text], depth: Int) {
   claim if hides(name, term, scope, depth) { has_constant(term, name) or scope.has(name) }
+}
+
+proof fn only_its_meaning_is_hidden(name: Text, term: Term, scope: [Text], depth: Int) {
+  require depth >= 0 and is_visible(term, scope, depth)
+  claim hides(name, term, scope, depth) == needs(term, scope.size + depth, meaning(name, scope))
 }
 
 proof fn stays_visible(name: Text, term: Term, scope: [Text], depth: Int) {
