@@ -28,6 +28,11 @@ fn bad_line(file: cli.FileOrDash, line: Int, message: Str) -> BadInput {
 }
 
 fn read_text(file: cli.FileOrDash) -> Text {
+  // Both readers start from this text, so the encoder's check couldn't notice a change to it.
+  claim if succeeds {
+    any io.Reader.read_all(_, _) returned contents { result.bytes == contents }
+  }
+
   bytes = io.reader_or_stdin(file.path()).read_all() catch e { fail BadInput { message: "{e}" } }
   bytes.into_text() else fail BadInput { message: "{file}: it isn't UTF-8 text" }
 }
@@ -40,7 +45,8 @@ fn print_catalog(file: cli.FileOrDash, limits: Limits) -> u8 {
   // The catalog is of what the file says, under the limit that was asked for, and the encoder reads
   // the same text.
   claim before catalog.print(stored, _, max_symbols) {
-    last read_text(_) returned contents
+    last read_text(from) returned contents
+      and from == file
       and stored.is_read_from(contents.lines())
       and Checker.open(contents) returned _
       and max_symbols == limits.max_symbols
@@ -71,6 +77,20 @@ fn main() -> u8 {
   claim if result == 0 {
     every catalog.print returned is_complete { is_complete }
   }
+
+  // If a catalog was asked for, success means that it was made, of that file and under that limit.
+  claim after cli.read<Options>(_, _, _, _, _) returned asked {
+    if result == 0 and asked.command is :catalog(file, limits) {
+      print_catalog(file, limits) returned 0
+    }
+  }
+
+  // Nothing else is printed with it.
+  claim before print_archive(_) {
+    last cli.read<Options>(_, _, _, _, _) returned asked and asked.command is :encode(_)
+  }
+
+  claim never uses Stdout except [print_catalog, print_archive, cli.read, cli.report]
 
   options = cli.read<Options>("theorems") catch e { return cli.report(e) }
   run(options.command) catch e { io.report(2, "theorems: {system.unquoted_line(e.message)}") }

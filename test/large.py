@@ -7,10 +7,13 @@ import time
 DEEPEST = 4096
 
 
-def run(label, command, text):
+def run(label, command, text, *options):
     start = time.monotonic()
     done = subprocess.run(
-        [os.environ["PROGRAM"], command, "-"], input=text, capture_output=True, encoding="utf-8"
+        [os.environ["PROGRAM"], command, "-", *options],
+        input=text,
+        capture_output=True,
+        encoding="utf-8",
     )
     print(f"{label}, {command}: {time.monotonic() - start:.1f} s")
     return done
@@ -74,6 +77,10 @@ for label, statement, reason in [
     printed = run(label, "catalog", encoded.stdout)
     assert (printed.returncode, printed.stdout) == (1, "before: a\nafter: b\n"), label
     assert printed.stderr == f"theorems: t is left out: {reason}\n", printed.stderr
+
+encoded = run("a higher limit", "encode", f"t: ¬{million}\n")
+printed = run("a higher limit", "catalog", encoded.stdout, "--max-symbols", "1000001")
+assert (printed.returncode, printed.stdout) == (0, f"t: ¬{million}\n"), printed.stderr
 
 variables = " ".join(f"x{n}" for n in range(4000))
 body = " ∧ ".join(doubled("x0", times) for times in (18, 17, 16, 15))
