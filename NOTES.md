@@ -6,6 +6,11 @@
 - Is a hint part of "the same nameless structure"? It's taken not to be, since a hint that clashes
   has to change. Nor is the way that an archive shares its subexpressions.
 - When two hints clash with each other, either could give way. The outer variable keeps its hint.
+- Does rule 4 mean that variables are listed together whenever that saves parentheses? They stay
+  apart in `∀ x : F (G a), ∀ x : F (G a), b` and `∀ x : F (G x), ∀ y : F (G x), b`, where a list is
+  easy to misread. Listing them would save a pair, and the encoder would accept it.
+- Can a file end its lines with a lone CR? Only LF or CR LF ends one here, so if such a source file
+  begins with a comment, it's all comment, and encodes to an empty archive with no complaint.
 - Are a million symbols, 100 MB of names and 4,096 levels enough for one statement? SPEC.md gives no
   limits. Without them, an archive of a few KB can use up the memory or the stack, and lose the rest
   of the catalog. `--max-symbols` raises the first two together.
@@ -22,8 +27,9 @@
 ## Other rules
 - A variable with no hint, or whose hint clashes, gets its sort's first free letter: Nat n m k, Int
   i j k, Rat q r s, Real x y z, Complex z w u, Bool b c d, Prop p q r, Type α β γ, Set A B C, List
-  xs ys zs, predicates P Q R, and other functions f g h. Another sort with a Latin name gives its
-  initial in lower case, and anything else x y z.
+  xs ys zs, predicates P Q R, and other functions f g h, if written with `→`. Another constant with
+  a Latin name gives its initial in lower case. Anything else gives x y z, including a sort that's a
+  variable or begins with `∀`.
 - A letter is free if no enclosing binder has it, and it's no constant or hint anywhere in the
   statement. When none is, the first gets a number, which keeps rising through the statement.
 - A hint may hide a name that isn't needed in its scope, as in `∀ x : S, P x → ∀ x : S, Q x`.
@@ -34,5 +40,6 @@
   operator that needs it: `p ∧ (∀ x : S, q) ∨ r`.
 - Theorems are printed in the archive's order, one to a line however long, even if two share a name.
 - A numeral keeps its digits, so `007` and `7` are different statements.
-- `encode` has no limit on a statement's size or depth.
+- `encode` has no limit on a statement's size or depth. It reads a list's sort once for each name.
+- A variable's number above 2^56 makes its line malformed, so the whole archive is refused.
 - If several reasons for leaving a theorem out are true, only the first that's met is reported.

@@ -27,7 +27,8 @@ symbols, which `--max-symbols N` changes. A symbol is one of the archive's nodes
 counts at each use. Its names and numerals may take 100 bytes for each symbol that's allowed, so 100
 MB by default, where a variable counts as its hint. A line that fails the encoder's check is left
 out too, though that would be a bug. Both commands exit with 2, and print nothing, if the file can't
-be read or a line of it is malformed.
+be read or a line of it is malformed. They exit with 101 if the output can't be written, or with 141
+if it's a pipe that was closed.
 
 ## Statements
 A source file or a catalog has a line `name: statement` for each theorem. A name is a Latin or Greek
@@ -80,7 +81,8 @@ both kinds of file, blank lines and lines that begin with `#` are skipped.
 - Each theorem is either printed or reported, in order, and `catalog` doesn't exit with 0 unless all
   were printed. No line is printed unless the encoder's check passed.
 - A theorem is left out just when it has a variable with no binder, is too deep, has too many
-  symbols or bytes, or fails that check. The report is for that theorem, and its reason is true of it.
+  symbols or bytes, or fails that check. The report is for that theorem, and its reason is true of
+  it.
 - Expanding, naming and printing always end, and never panic, so one theorem can't lose the rest.
   That doesn't cover running out of stack or memory, a letter's number passing 2^63, or a crash on
   the Rust side.
@@ -95,7 +97,8 @@ proof, that shows that a line can be read in only one way.
 - That the table above is the one in use. The tests read it from this file, and compare it with the
   table that the printer and its proof share, and separately with how the encoder groups every pair
   of operators. Random statements show that src/grammar.stet allows just what the encoder does.
-- Which archives are accepted or refused, the wording of each report, and the options.
+- Which archives are accepted or refused, the wording of each report, parsing the options, and
+  opening the file that they name.
 - The choice of letters, and which variables are listed together.
 - That 4,096 levels fit on the stack, and that the limits keep a line to 150 bytes for each symbol
   that's allowed.
