@@ -62,15 +62,11 @@ fn add_symbols(term: Term, binders: Size, edit symbols: List<Symbol>) {
     :prefix(_, operand) => add_symbols(operand, binders, edit symbols)
     :infix(_, left, right) => {
       add_symbols(left, binders, edit symbols)
-      spec first = symbols
       add_symbols(right, binders, edit symbols)
-      proof parts_stay(first, symbols)
     }
     :binder(_, _, sort, body) => {
       add_symbols(sort, binders, edit symbols)
-      spec first = symbols
       add_symbols(body, binders + 1, edit symbols)
-      proof parts_stay(first, symbols)
     }
   }
 
