@@ -26,6 +26,32 @@ test "a file that can't be read is refused" with scenarios {
   })
 }
 
+fn stray_return(file: Str, line: Int) -> CommandResult {
+  refusal("{file}:{line}: a carriage return can only come directly before a line feed")
+}
+
+test "a stray carriage return is refused, and its line is given" with scenarios {
+  (command, text, line) = each(
+    ("encode", "# Basics\radd_zero: ∀ n : Nat, n + 0 = n\rrefl: ∀ n : Nat, n = n\r", 1),
+    ("catalog", "nameless 1\r\n0 const p\n# note\rtheorem lost 0\ntheorem kept 0\nend\n", 3),
+    // These two have another fault, on their first line.
+    ("encode", "a: p +\n\nb: q\r", 3),
+    ("catalog", "nameless 1\r0 const p\rtheorem a 0\rend\r", 1),
+  )
+  with_tool(() => {
+    write_file("old", text)
+    expect run_command("{command} old") == stray_return("old", line)
+    expect run_command("{command} -", input: text) == stray_return("-", line)
+  })
+}
+
+test "a file may mix LF and CR LF" with scenarios {
+  with_tool(() => {
+    text = "# note\r\nnameless 1\r\n\r\n0 const p\n# more\r\ntheorem a 0\r\ntheorem b 0\nend\r\n"
+    expect run_command("catalog -", input: text) == CommandResult { stdout: "a: p\nb: p\n" }
+  })
+}
+
 // The first statement has a hint that clashes, and the second a variable with no binder.
 const mixed = """
   nameless 1
