@@ -6,6 +6,12 @@ import system
 import ./archive
 import ./catalog
 import ./legacy { Checker, Legacy }
+import ./line_ends { hides_no_line }
+
+// No reader is given a text in which the way that its lines end could hide a theorem.
+claim before archive.parse(text) { hides_no_line(text) }
+claim before Checker.open(text) { hides_no_line(text) }
+claim before Legacy.encode(text) { hides_no_line(text) }
 
 // Reads and writes archives of nameless theorems.
 data Options { command: Command }

@@ -1,4 +1,5 @@
 // These tests run the real main on a simulated machine.
+import random
 import server/scenarios { CommandResult, run_command, write_file }
 
 fn with_tool(scene: fn()) { scenarios.run(main, autostart: false, scene) }
@@ -49,6 +50,41 @@ test "a file may mix LF and CR LF" with scenarios {
   with_tool(() => {
     text = "# note\r\nnameless 1\r\n\r\n0 const p\n# more\r\ntheorem a 0\r\ntheorem b 0\nend\r\n"
     expect run_command("catalog -", input: text) == CommandResult { stdout: "a: p\nb: p\n" }
+  })
+}
+
+// Ends each line with LF or CR LF, and then puts in up to two CRs, anywhere at all.
+fn with_random_line_ends(plain: Str, edit rng: random.Rng) -> Text {
+  var text = plain.lines().map(line => line + ["\n", "\r\n"][rng.below(2)]).join("")
+  if rng.below(4) == 0 { text.insert(0, "\u{feff}") }
+  for _ in 0..rng.below(3) {
+    chars = text.char_list()
+    text.insert(chars[..rng.below(chars.size + 1)].sum(c => c.utf8_size()), "\r")
+  }
+
+  text
+}
+
+test "however its lines end, a file gives every theorem or is refused" (seed: u64) with scenarios {
+  var rng = random.new(seed)
+  (command, plain, output) = each(
+    (
+      "encode",
+      "# ∀\na: p\n\n#\nb: ¬p",
+      "nameless 1\n0 const p\n1 not 0\ntheorem a 0\ntheorem b 1\nend\n",
+    ),
+    ("catalog", "# ∀\nnameless 1\n\n0 num 1\ntheorem a 0\n#\ntheorem b 0\nend", "a: 1\nb: 1\n"),
+  )
+  with_tool(() => {
+    for _ in 0..10 {
+      text = with_random_line_ends(plain, edit rng)
+      expected = match text.replace("\r\n", "\n").cut('\r') {
+        (_, none) => CommandResult { stdout: output }
+        (before, some(_)) => stray_return("-", before.count("\n") + 1)
+      }
+
+      expect run_command("{command} -", input: text) == expected
+    }
   })
 }
 
