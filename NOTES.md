@@ -9,8 +9,6 @@
 - Does rule 4 mean that variables are listed together whenever that saves parentheses? They stay
   apart in `∀ x : F (G a), ∀ x : F (G a), b` and `∀ x : F (G x), ∀ y : F (G x), b`, where a list is
   easy to misread. Listing them would save a pair, and the encoder would accept it.
-- Can a file end its lines with a lone CR? Only LF or CR LF ends one here, so if such a source file
-  begins with a comment, it's all comment, and encodes to an empty archive with no complaint.
 - Are a million symbols, 100 MB of names and 4,096 levels enough for one statement? SPEC.md gives no
   limits. Without them, an archive of a few KB can use up the memory or the stack, and lose the rest
   of the catalog. `--max-symbols` raises the first two together.
@@ -23,6 +21,7 @@
 5. No theorem goes missing in silence: each is printed, or I'm told why not and the command fails.
 6. A theorem is left out only for a reason that README.md gives, and the one that I'm told is true.
 7. Operators group as README.md's table says, both in what's printed and in what's encoded.
+8. No theorem goes missing in silence because of the way that a file's lines end.
 
 ## Other rules
 - A variable with no hint, or whose hint clashes, gets its sort's first free letter: Nat n m k, Int
@@ -41,5 +40,7 @@
 - Theorems are printed in the archive's order, one to a line however long, even if two share a name.
 - A numeral keeps its digits, so `007` and `7` are different statements.
 - `encode` has no limit on a statement's size or depth. It reads a list's sort once for each name.
+- A file that isn't UTF-8 is refused as that, even if it also has a stray carriage return.
+- A form feed or a Unicode line separator doesn't end a line, so a comment goes on past one.
 - A variable's number above 2^56 makes its line malformed, so the whole archive is refused.
 - If several reasons for leaving a theorem out are true, only the first that's met is reported.

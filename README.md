@@ -30,6 +30,9 @@ out too, though that would be a bug. Both commands exit with 2, and print nothin
 be read or a line of it is malformed. They exit with 101 if the output can't be written, or with 141
 if it's a pipe that was closed.
 
+Only LF or CR LF ends a line. A carriage return (CR) anywhere else makes its line malformed, even in
+a comment, and the first one is reported ahead of any other malformed line.
+
 ## Statements
 A source file or a catalog has a line `name: statement` for each theorem. A name is a Latin or Greek
 letter other than λ, and then any letters, digits, `_` or `'`. One that no binder introduces is a
@@ -87,6 +90,9 @@ both kinds of file, blank lines and lines that begin with `#` are skipped.
   That doesn't cover running out of stack or memory, a letter's number passing 2^63, or a crash on
   the Rust side.
 
+**Proved** for both commands: no line that they go on to read has a CR in it. The search for a stray
+CR finds the line of the first one, and finds nothing in a file that has none.
+
 **Checked on every run,** by the Rust side, from its own reading of the archive: each printed line
 encodes back to its theorem's name and structure, and each variable has its hint, unless its body
 needs a constant of that name or an outer variable that kept the same hint. It's this check, and no
@@ -97,8 +103,8 @@ proof, that shows that a line can be read in only one way.
 - That the table above is the one in use. The tests read it from this file, and compare it with the
   table that the printer and its proof share, and separately with how the encoder groups every pair
   of operators. Random statements show that src/grammar.stet allows just what the encoder does.
-- Which archives are accepted or refused, the wording of each report, parsing the options, and
-  opening the file that they name.
+- Which archives are accepted or refused, which fault is reported and in what words, parsing the
+  options, and opening the file that they name.
 - The choice of letters, and which variables are listed together.
 - That 4,096 levels fit on the stack, and that the limits keep a line to 150 bytes for each symbol
   that's allowed.

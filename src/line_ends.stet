@@ -1,7 +1,44 @@
-// Only LF or CR LF ends a line. An editor also begins a new line after a CR alone, so a reader could
-// take what its author sees as a theorem for the rest of a comment.
+// Only LF or CR LF ends a line. An editor also begins a new line after a CR alone, so a reader
+// could take what its author sees as a theorem for the rest of a comment.
 
 // Whether each line that a reader gets is one line in an editor too.
 pub spec fn hides_no_line(text: Str) -> Bool {
   every line in text.lines() { not line.has('\r') }
+}
+
+spec fn is_stray_return(bytes: [u8], at: Int) -> Bool {
+  0 <= at < bytes.size and bytes[at] == '\r' and bytes.get(at + 1) is not some('\n')
+}
+
+// Returns the line, counted from 1, of the first CR that isn't directly followed by LF.
+pub fn find_stray_return(text: Str) -> Int? {
+  claim if result is none { hides_no_line(text) }
+  claim if result is some(line) {
+    any at in 0..text.size {
+      is_stray_return(text.bytes, at)
+        and (every earlier in 0..at { not is_stray_return(text.bytes, earlier) })
+        and line == 1 + text.bytes[..at].count(byte => byte == '\n')
+    }
+  }
+
+  bytes = text.bytes
+  for at, byte in bytes {
+    invariant every earlier in 0..at { not is_stray_return(bytes, earlier) }
+
+    if byte == '\r' and bytes.get(at + 1) is not some('\n') {
+      return 1 + bytes[..at].count(earlier => earlier == '\n')
+    }
+  }
+
+  proof returns_only_end_lines(bytes)
+  none
+}
+
+proof fn returns_only_end_lines(bytes: [u8]) {
+  require every at in 0..bytes.size { not is_stray_return(bytes, at) }
+  decreases bytes.size
+  claim every line in bytes.line_list() { not line.has('\r') }
+
+  end = bytes.find_or_end('\n')
+  if end < bytes.size { returns_only_end_lines(bytes[end + 1..]) }
 }

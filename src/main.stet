@@ -6,7 +6,7 @@ import system
 import ./archive
 import ./catalog
 import ./legacy { Checker, Legacy }
-import ./line_ends { hides_no_line }
+import ./line_ends { find_stray_return, hides_no_line }
 
 // No reader is given a text in which the way that its lines end could hide a theorem.
 claim before archive.parse(text) { hides_no_line(text) }
@@ -40,7 +40,12 @@ fn read_text(file: cli.FileOrDash) -> Text {
   }
 
   bytes = io.reader_or_stdin(file.path()).read_all() catch e { fail BadInput { message: "{e}" } }
-  bytes.into_text() else fail BadInput { message: "{file}: it isn't UTF-8 text" }
+  text = bytes.into_text() else fail BadInput { message: "{file}: it isn't UTF-8 text" }
+  if find_stray_return(text) is some(line) {
+    fail bad_line(file, line, "a carriage return can only come directly before a line feed")
+  }
+
+  text
 }
 
 fn print_catalog(file: cli.FileOrDash, limits: Limits) -> u8 {

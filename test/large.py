@@ -41,7 +41,13 @@ def archive_of(nodes):
 
 
 line = "t{0}: ∀ a b : Nat, a < {0} → ∃ c : Nat, a * (b + c) = f{0} c\n"
-expect_round_trip("100,000 theorems", "".join(line.format(n) for n in range(100_000)))
+many = "".join(line.format(n) for n in range(100_000))
+expect_round_trip("100,000 theorems", many)
+
+for command in ["encode", "catalog"]:
+    refused = run("a stray CR after 100,000 lines", command, many.replace("\n", "\r\n") + "#\r")
+    assert (refused.returncode, refused.stdout) == (2, ""), command
+    assert refused.stderr.startswith("theorems: -:100001: a carriage return"), refused.stderr
 
 levels = DEEPEST - 1
 expect_round_trip("deep on the left", "t: a" + " + a" * levels + "\n")
