@@ -143,6 +143,36 @@ test "nothing is printed from a damaged archive" with scenarios {
   })
 }
 
+test "a variable whose name is already in the list begins a new one" with scenarios {
+  with_tool(() => {
+    stored = """
+      nameless 1
+      0 const Nat
+      1 const P
+      2 var 0
+      3 apply 1 2
+      4 var 1
+      5 apply 3 4
+      6 forall x 0 5
+      7 forall y 0 6
+      8 forall x 0 7
+      theorem again 8
+      end
+      """
+    expect run_command("catalog -", input: stored)
+      == CommandResult { stdout: "again: ∀ x y : Nat, ∀ x : Nat, P x y\n" }
+  })
+}
+
+test "encode accepts a list that has a name twice" with scenarios {
+  with_tool(() => {
+    expect run_command("encode -", input: "again: ∀ x y x : Nat, x = y\n") == CommandResult {
+      stdout: "nameless 1\n0 const Nat\n1 var 0\n2 var 1\n3 eq 1 2\n"
+        + "4 forall x 0 3\n5 forall y 0 4\n6 forall x 0 5\ntheorem again 6\nend\n",
+    }
+  })
+}
+
 const basics: [u8] = embed "../demo/basics.txt"
 const clashes: [u8] = embed "../demo/clashes.archive"
 

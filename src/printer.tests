@@ -42,7 +42,19 @@ test "variables stay apart where a list would be misread" {
   statement = each(
     "∀ x : x, ∀ y : x, P",
     "∀ x : S, ∀ x : S, P x",
+    "∀ x : F (G a), ∀ x : F (G a), b",
     "∀ f : ∀ n : Nat, Fin n, ∀ g : ∀ n : Nat, Fin n, f = g",
   )
   expect reprinted(statement) == statement
+}
+
+test "later variables join the new list, even if it repeats the sort's parentheses" {
+  (written, expected) = each(
+    ("∃ x y z y x w : S, P x y z w", "∃ x y z : S, ∃ y x w : S, P x y z w"),
+    (
+      "F (λ a b a b a : Set (List T), a ∪ b)",
+      "F (λ a b : Set (List T), λ a b : Set (List T), λ a : Set (List T), a ∪ b)",
+    ),
+  )
+  expect reprinted(written) == expected
 }
