@@ -1,7 +1,7 @@
 // Prints an archive's theorems, each one only after the Rust encoder has confirmed it.
 import system
 import ./archive { Archive, Theorem, Unexpandable, is_true_of, max_bytes }
-import ./grammar { Written, has_fewest_parentheses, is_grammatical, reading, spelling }
+import ./grammar { Written, has_fewest_parentheses, is_grammatical, lists_no_name_twice, reading, spelling }
 import ./legacy { Checker }
 import ./naming { keeps_hints, means }
 import ./printer
@@ -11,12 +11,13 @@ import ./term { Term, deepest }
 type Reason = unexpandable(Unexpandable) | hint_dropped | different
 
 // Whether the line is the theorem's name and then its statement, in which no name hides anything,
-// the hints are kept, and no parentheses could be saved.
+// the hints are kept, no list has a name twice, and no parentheses could be saved.
 spec fn is_entry(line: Str, name: Str, statement: Term) -> Bool {
   any written: Written {
     line.bytes == name.bytes + ": ".bytes + spelling(written)
       and is_grammatical(written)
       and has_fewest_parentheses(written)
+      and lists_no_name_twice(written)
       and means(reading(written), [], statement)
       and keeps_hints(reading(written), [], statement)
   }

@@ -95,6 +95,24 @@ pub spec fn has_binder(written: Written) -> Bool {
   }
 }
 
+// Whether no list of variables has a name twice. The encoder would accept one that did.
+pub spec fn lists_no_name_twice(written: Written) -> Bool {
+  match written {
+    :name(_) | :numeral(_) => true
+    :enclosed(inner) | :prefix(_, inner) => lists_no_name_twice(inner)
+    :infix(_, left, right) => lists_no_name_twice(left) and lists_no_name_twice(right)
+    :binder(_, name, sort, body, is_listed) => lists_no_name_twice(sort)
+      and lists_no_name_twice(body)
+      and not (is_listed and is_in_list(name, body))
+  }
+}
+
+// Whether the name is one of those from this binder's variable to the next colon.
+pub spec fn is_in_list(name: Text, binder: Written) -> Bool {
+  binder is :binder(_, variable, _, body, is_listed)
+    and (variable == name or (is_listed and is_in_list(name, body)))
+}
+
 pub spec fn is_best_form(written: Written, statement: Named) -> Bool {
   reading(written) == statement and is_grammatical(written) and has_fewest_parentheses(written)
 }

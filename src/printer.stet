@@ -2,8 +2,8 @@
 part proofs/printer
 
 import ./grammar {
-  Written, bare, has_binder, is_best_form, is_grammatical, pair_count, reading, spelling,
-  spelling_after_symbol, takes_in,
+  Written, bare, has_binder, is_best_form, is_grammatical, lists_no_name_twice, pair_count, reading,
+  spelling, spelling_after_symbol, takes_in,
 }
 import ./naming { Named }
 import ./syntax { Binder, Infix, Prefix }
@@ -16,8 +16,11 @@ const alone = Place { lowest: 0, next: none }
 
 pub fn print(statement: Named) -> Text {
   // The text says just the statement, with its names, and with no parentheses that it could save.
+  // None of its lists has a name twice.
   claim any written: Written {
-    result.bytes == spelling(written) and is_best_form(written, statement)
+    result.bytes == spelling(written)
+      and is_best_form(written, statement)
+      and lists_no_name_twice(written)
   }
 
   var text = ""

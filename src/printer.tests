@@ -1,3 +1,4 @@
+import random
 import ./naming { choose_names }
 import ./statements { term_of }
 
@@ -57,4 +58,38 @@ test "later variables join the new list, even if it repeats the sort's parenthes
     ),
   )
   expect reprinted(written) == expected
+}
+
+// Returns a run of binders twice: each by itself, and in the lists that they should be printed in.
+fn random_binders(edit rng: random.Rng) -> (Text, Text) {
+  var apart = "", lists = List<(Binder, List<Text>, Text)>()
+  var kind = Binder.all[rng.below(3)], sort = "S"
+  for _ in 0..rng.below(12) {
+    if rng.below(6) == 0 { kind = Binder.all[rng.below(3)] }
+    if rng.below(6) == 0 { sort = ["S", "F (G a)"][rng.below(2)] }
+    name = ["x", "y", "z", "w", "x1"][rng.below(5)]
+    apart.add("{kind.symbol} {name} : {sort}, ")
+    if lists.last() is some(list) and list.0 == kind and list.2 == sort and not list.1.has(name) {
+      lists[lists.size - 1].1.push(name)
+    } else {
+      lists.push((kind, [name], sort))
+    }
+  }
+
+  (apart, lists.map(list => "{list.0.symbol} {list.1.join(" ")} : {list.2}, ").join(""))
+}
+
+test "a list goes on until the binder or the sort changes, or a name comes again" (seed: u64) {
+  var rng = random.new(seed)
+  for _ in 0..20 {
+    // Each run has lists of its own, whatever names are in those around it.
+    var written = "?p ∧ f (λ u : ?T, p ∨ ?q) → ?r", expected = written
+    for _ in 0..4 {
+      (apart, together) = random_binders(edit rng)
+      written = written.replace_first("?", apart)
+      expected = expected.replace_first("?", together)
+    }
+
+    expect reprinted(written) == expected
+  }
 }
