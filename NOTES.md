@@ -22,6 +22,7 @@
 6. A theorem is left out only for a reason that README.md gives, and the one that I'm told is true.
 7. Operators group as README.md's table says, both in what's printed and in what's encoded.
 8. No theorem goes missing in silence because of the way that a file's lines end.
+9. No printed list of variables has a name twice.
 
 ## Other rules
 - A variable with no hint, or whose hint clashes, gets its sort's first free letter: Nat n m k, Int
@@ -33,8 +34,9 @@
   statement. When none is, the first gets a number, which keeps rising through the statement.
 - A hint may hide a name that isn't needed in its scope, as in `∀ x : S, P x → ∀ x : S, Q x`.
 - Neighboring binders of one kind and sort are listed together, unless the sort has a binder or
-  mentions the earlier variable's name, or the two have the same name. They stay apart even if that
-  repeats the parentheses in the sort.
+  mentions the earlier variable's name. Going inward, a variable whose name is already in the list
+  begins a new one, which later variables may join: `∃ x y z : S, ∃ y x w : S, b`. No name changes
+  for the sake of a list, and variables stay apart even if that repeats the parentheses in the sort.
 - Where one pair of parentheses could go in several places, it goes around the binder or the prefix
   operator that needs it: `p ∧ (∀ x : S, q) ∨ r`.
 - Theorems are printed in the archive's order, one to a line however long, even if two share a name.

@@ -56,7 +56,8 @@ constant. In a source file, a variable whose name begins with `_` is stored with
 
 A binder reaches as far to the right as it can. It, `¬` or `-` can begin any operand except a
 function's argument. A sort is any expression, and `∀ x y : S, b` is short for
-`∀ x : S, ∀ y : S, b` if S has no binder in it.
+`∀ x : S, ∀ y : S, b` if S has no binder in it. `catalog` never puts a name in one list twice, though
+`encode` accepts that.
 
 ## Archives
 An archive begins with the line `nameless 1`, and ends with `end`. Between them are nodes, which are
@@ -81,6 +82,7 @@ both kinds of file, blank lines and lines that begin with `#` are skipped.
   binder in its body has as its hint.
 - The line follows the grammar in src/grammar.stet, and no other way of putting parentheses around
   the same symbols has fewer. That takes as given which variables are listed together.
+- No list of variables in the line has a name twice.
 - Each theorem is either printed or reported, in order, and `catalog` doesn't exit with 0 unless all
   were printed. No line is printed unless the encoder's check passed.
 - A theorem is left out just when it has a variable with no binder, is too deep, has too many
@@ -105,7 +107,7 @@ proof, that shows that a line can be read in only one way.
   of operators. Random statements show that src/grammar.stet allows just what the encoder does.
 - Which archives are accepted or refused, which fault is reported and in what words, parsing the
   options, and opening the file that they name.
-- The choice of letters, and which variables are listed together.
+- The choice of letters, and that variables are listed together wherever they should be.
 - That 4,096 levels fit on the stack, and that the limits keep a line to 150 bytes for each symbol
   that's allowed.
 

@@ -1,7 +1,9 @@
 // Prints an archive's theorems, each one only after the Rust encoder has confirmed it.
 import system
 import ./archive { Archive, Theorem, Unexpandable, is_true_of, max_bytes }
-import ./grammar { Written, has_fewest_parentheses, is_grammatical, lists_no_name_twice, reading, spelling }
+import ./grammar {
+  Written, has_fewest_parentheses, is_grammatical, lists_no_name_twice, reading, spelling,
+}
 import ./legacy { Checker }
 import ./naming { keeps_hints, means }
 import ./printer

@@ -2,8 +2,8 @@
 part proofs/printer
 
 import ./grammar {
-  Written, bare, has_binder, is_best_form, is_grammatical, lists_no_name_twice, pair_count, reading,
-  spelling, spelling_after_symbol, takes_in,
+  Written, bare, has_binder, is_best_form, is_grammatical, is_in_list, lists_no_name_twice,
+  pair_count, reading, spelling, spelling_after_symbol, takes_in,
 }
 import ./naming { Named }
 import ./syntax { Binder, Infix, Prefix }
@@ -25,6 +25,7 @@ pub fn print(statement: Named) -> Text {
 
   var text = ""
   proof printed_form_is_best(statement)
+  proof no_name_comes_again(statement, [], alone)
   write(statement, alone, edit text)
   text
 }
@@ -42,7 +43,7 @@ fn needs_parentheses(named: Named, place: Place) -> Bool {
 }
 
 fn write(named: Named, place: Place, edit text: Text) {
-  claim text.bytes == (old text).bytes + spelling(bracketed(listed(named), place))
+  claim text.bytes == (old text).bytes + spelling(bracketed(listed(named, []), place))
 
   is_enclosed = needs_parentheses(named, place)
   next = if is_enclosed { none } else { place.next }
@@ -63,7 +64,7 @@ fn write(named: Named, place: Place, edit text: Text) {
     }
     :binder(kind, _, _, _) => {
       text.add(kind.symbol)
-      write_variables(named, edit text)
+      write_variables(named, Set(), edit text)
     }
   }
 
@@ -71,18 +72,23 @@ fn write(named: Named, place: Place, edit text: Text) {
 }
 
 // Writes a binder from its variable on, and joins `∀ x : S, ∀ y : S,` into `∀ x y : S,`.
-fn write_variables(binder: Named, edit text: Text) {
-  proved require binder is :binder(_, _, _, _)
-  claim text.bytes == (old text).bytes + spelling_after_symbol(bracketed(listed(binder), alone))
+// `names` has those that are already in the list.
+fn write_variables(binder: Named, take names: Set<Text>, edit text: Text) {
+  proved require binder is :binder(_, first, _, _) and not names.has(first)
+  claim text.bytes
+    == (old text).bytes
+      + spelling_after_symbol(bracketed(listed(binder, (old names).keys()), alone))
 
   :binder(kind, name, sort, body) = binder else panic("only a binder has variables")
   text.add(" {name}")
+  names.add(name)
+  prove names.keys() == (old names).keys() + [name]
   if body is :binder(next_kind, next_name, next_sort, _)
       and next_kind == kind
-      and next_name != name
+      and not names.has(next_name)
       and is_shareable(sort, name)
       and next_sort == sort {
-    return write_variables(body, edit text)
+    return write_variables(body, names, edit text)
   }
 
   text.add(" : ")

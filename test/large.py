@@ -58,6 +58,7 @@ expect_round_trip("deep in sorts", "t: " + "∀ x : " * levels + "S" + ", x" * l
 # The stack isn't covered by any proof, so these take the other recursions to the limit too.
 names = " ".join(f"x{n}" for n in range(levels))
 expect_round_trip("deep in one list", f"t: ∀ {names} : S, x0\n")
+expect_round_trip("deep in repeated lists", "t: " + "∀ x y z : S, " * (levels // 3) + "x\n")
 expect_round_trip("deep in a shared sort", "t: ∀ x y : " + "¬" * (levels - 2) + "S, x\n")
 expect_round_trip("deep under a hint in use", "t: ∀ x : x, " + "∀ x : S, " * (levels - 1) + "x\n")
 for sort, letter in [("List" + " a" * (levels - 1), "xs"), ("a → " * (levels - 1) + "Prop", "P")]:

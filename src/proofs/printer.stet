@@ -1,25 +1,42 @@
-// Why the printed text is grammatical, and has the fewest parentheses. The proof goes through
-// `bracketed(listed(statement), alone)`, which is what the printer writes.
+// Why the printed text is grammatical, has the fewest parentheses, and lists no name twice. The
+// proof goes through `bracketed(listed(statement, []), alone)`, which is what the printer writes.
 part of printer
 
-// The statement with its variables listed as the printer does, and no parentheses yet.
-spec fn listed(named: Named) -> Written {
+// The statement with its variables listed as the printer does, and no parentheses yet. If it's a
+// binder, `earlier` has the names that come before its own in its list.
+spec fn listed(named: Named, earlier: [Text]) -> Written {
   match named {
     :name(word) => :name(word)
     :numeral(digits) => :numeral(digits)
-    :prefix(operator, operand) => :prefix(operator, listed(operand))
-    :infix(operator, left, right) => :infix(operator, listed(left), listed(right))
-    :binder(kind, name, sort, body) =>
-      :binder(kind, name, listed(sort), listed(body), joins_next(kind, name, sort, body))
+    :prefix(operator, operand) => :prefix(operator, listed(operand, []))
+    :infix(operator, left, right) => :infix(operator, listed(left, []), listed(right, []))
+    :binder(kind, name, sort, body) => :binder(
+      kind,
+      name,
+      listed(sort, []),
+      listed(body, before_next(named, earlier)),
+      joins_next(named, earlier),
+    )
   }
 }
 
-spec fn joins_next(kind: Binder, name: Text, sort: Named, body: Named) -> Bool {
-  body is :binder(next_kind, next_name, next_sort, _)
+spec fn joins_next(binder: Named, earlier: [Text]) -> Bool {
+  binder is :binder(kind, name, sort, body)
+    and body is :binder(next_kind, next_name, next_sort, _)
     and next_kind == kind
     and next_name != name
+    and not earlier.has(next_name)
     and can_share(sort, name)
     and next_sort == sort
+}
+
+// The `earlier` of a binder's body.
+spec fn before_next(binder: Named, earlier: [Text]) -> [Text] {
+  if binder is :binder(_, name, _, _) and joins_next(binder, earlier) {
+    earlier + [name]
+  } else {
+    []
+  }
 }
 
 spec fn can_share(sort: Named, variable: Str) -> Bool {
@@ -82,11 +99,11 @@ spec fn fits(written: Written, place: Place) -> Bool {
 }
 
 proof fn printed_form_is_best(statement: Named) {
-  claim is_best_form(bracketed(listed(statement), alone), statement)
+  claim is_best_form(bracketed(listed(statement, []), alone), statement)
 
-  written = bracketed(listed(statement), alone)
-  only_parentheses_are_added(statement, alone)
-  bracketed_fits(statement, alone)
+  written = bracketed(listed(statement, []), alone)
+  only_parentheses_are_added(statement, [], alone)
+  bracketed_fits(statement, [], alone)
   prove every other: Written {
     if is_grammatical(other) and bare(other) == bare(written) {
       pair_count(written) <= pair_count(other)
@@ -96,48 +113,71 @@ proof fn printed_form_is_best(statement: Named) {
   }
 }
 
-proof fn only_parentheses_are_added(named: Named, place: Place) {
-  claim reading(bracketed(listed(named), place)) == named
-  claim bare(bracketed(listed(named), place)) == listed(named)
+proof fn only_parentheses_are_added(named: Named, earlier: [Text], place: Place) {
+  claim reading(bracketed(listed(named, earlier), place)) == named
+  claim bare(bracketed(listed(named, earlier), place)) == listed(named, earlier)
 
-  next = if is_misplaced(listed(named), place) { none } else { place.next }
+  next = if is_misplaced(listed(named, earlier), place) { none } else { place.next }
   match named {
     :name(_) | :numeral(_) => {}
-    :prefix(operator, operand) => only_parentheses_are_added(operand, under(operator, next))
+    :prefix(operator, operand) => only_parentheses_are_added(operand, [], under(operator, next))
     :infix(operator, left, right) => {
-      only_parentheses_are_added(left, left_of(operator))
-      only_parentheses_are_added(right, right_of(operator, next))
+      only_parentheses_are_added(left, [], left_of(operator))
+      only_parentheses_are_added(right, [], right_of(operator, next))
     }
     :binder(_, _, sort, body) => {
-      only_parentheses_are_added(sort, alone)
-      only_parentheses_are_added(body, alone)
+      only_parentheses_are_added(sort, [], alone)
+      only_parentheses_are_added(body, before_next(named, earlier), alone)
     }
   }
 }
 
-proof fn bracketed_fits(named: Named, place: Place) {
-  claim fits(bracketed(listed(named), place), place)
+proof fn bracketed_fits(named: Named, earlier: [Text], place: Place) {
+  claim fits(bracketed(listed(named, earlier), place), place)
 
-  next = if is_misplaced(listed(named), place) { none } else { place.next }
+  next = if is_misplaced(listed(named, earlier), place) { none } else { place.next }
   match named {
     :name(_) | :numeral(_) => {}
-    :prefix(operator, operand) => bracketed_fits(operand, under(operator, next))
+    :prefix(operator, operand) => bracketed_fits(operand, [], under(operator, next))
     :infix(operator, left, right) => {
-      bracketed_fits(left, left_of(operator))
-      bracketed_fits(right, right_of(operator, next))
+      bracketed_fits(left, [], left_of(operator))
+      bracketed_fits(right, [], right_of(operator, next))
     }
     :binder(_, name, sort, body) => {
-      bracketed_fits(sort, alone)
-      bracketed_fits(body, alone)
+      bracketed_fits(sort, [], alone)
+      bracketed_fits(body, before_next(named, earlier), alone)
       shared_sort_has_no_binder(sort, name, alone)
     }
   }
 }
 
-proof fn shared_sort_has_no_binder(sort: Named, variable: Str, place: Place) {
-  claim if can_share(sort, variable) { not has_binder(bracketed(listed(sort), place)) }
+// A list never goes on to one of its `earlier` names.
+proof fn no_name_comes_again(named: Named, earlier: [Text], place: Place) {
+  require named is not :binder(_, name, _, _) or not earlier.has(name)
+  claim lists_no_name_twice(bracketed(listed(named, earlier), place))
+  claim every name in earlier {
+    not is_in_list(name, bracketed(listed(named, earlier), place))
+  }
 
-  next = if is_misplaced(listed(sort), place) { none } else { place.next }
+  next = if is_misplaced(listed(named, earlier), place) { none } else { place.next }
+  match named {
+    :name(_) | :numeral(_) => {}
+    :prefix(operator, operand) => no_name_comes_again(operand, [], under(operator, next))
+    :infix(operator, left, right) => {
+      no_name_comes_again(left, [], left_of(operator))
+      no_name_comes_again(right, [], right_of(operator, next))
+    }
+    :binder(_, _, sort, body) => {
+      no_name_comes_again(sort, [], alone)
+      no_name_comes_again(body, before_next(named, earlier), alone)
+    }
+  }
+}
+
+proof fn shared_sort_has_no_binder(sort: Named, variable: Str, place: Place) {
+  claim if can_share(sort, variable) { not has_binder(bracketed(listed(sort, []), place)) }
+
+  next = if is_misplaced(listed(sort, []), place) { none } else { place.next }
   match sort {
     :name(_) | :numeral(_) | :binder(_, _, _, _) => {}
     :prefix(operator, operand) =>
