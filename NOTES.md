@@ -1,23 +1,12 @@
 # Notes
 
-## Open questions
-- SPEC.md gives no syntax for statements and no layout for archives, and no real archive came with
-  it. Both were made up here. If the group has files already, the two readers have to follow those.
-- Is a hint part of "the same nameless structure"? It's taken not to be, since a hint that clashes
-  has to change. Nor is the way that an archive shares its subexpressions.
-- When two hints clash with each other, either could give way. The outer variable keeps its hint.
-- Does rule 4 mean that variables are listed together whenever that saves parentheses? They stay
-  apart in `∀ x : F (G a), ∀ x : F (G a), b` and `∀ x : F (G x), ∀ y : F (G x), b`, where a list is
-  easy to misread. Listing them would save a pair, and the encoder would accept it.
-- Are a million symbols, 100 MB of names and 4,096 levels enough for one statement? SPEC.md gives no
-  limits. Without them, an archive of a few KB can use up the memory or the stack, and lose the rest
-  of the catalog. `--max-symbols` raises the first two together.
-
 ## Rules that must always hold
-1. Every statement that I see printed encodes back to exactly the structure that's stored.
+1. Every statement that I see printed encodes back to exactly the structure that's stored. Neither
+   hints nor the sharing of subexpressions are part of that structure.
 2. A variable's name never hides another variable or a constant that's needed inside its scope.
-3. The name that I gave a variable is kept, unless it would hide something that's needed.
-4. No statement has more parentheses than it needs.
+3. The name that I gave a variable is kept, unless it would hide something that's needed. When two
+   hints clash, the outer one is kept.
+4. No statement has more parentheses than it needs, given which variables are listed together.
 5. No theorem goes missing in silence: each is printed, or I'm told why not and the command fails.
 6. A theorem is left out only for a reason that README.md gives, and the one that I'm told is true.
 7. Operators group as README.md's table says, both in what's printed and in what's encoded.
@@ -25,6 +14,8 @@
 9. No printed list of variables has a name twice.
 
 ## Other rules
+- The syntax of statements, the layout of archives and the three limits on a statement are those in
+  README.md. The owner has confirmed them.
 - A variable with no hint, or whose hint clashes, gets its sort's first free letter: Nat n m k, Int
   i j k, Rat q r s, Real x y z, Complex z w u, Bool b c d, Prop p q r, Type α β γ, Set A B C, List
   xs ys zs, predicates P Q R, and other functions f g h, if written with `→`. Another constant with

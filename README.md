@@ -36,7 +36,8 @@ a comment, and the first one is reported ahead of any other malformed line.
 ## Statements
 A source file or a catalog has a line `name: statement` for each theorem. A name is a Latin or Greek
 letter other than λ, and then any letters, digits, `_` or `'`. One that no binder introduces is a
-constant. In a source file, a variable whose name begins with `_` is stored with no hint.
+constant. Names are compared by their characters and not by their looks, so Latin `A` and Greek `Α`
+are different names. In a source file, a variable whose name begins with `_` is stored with no hint.
 
 | From loosest to tightest | An archive's words | Groups from |
 |-|-|-|

@@ -93,3 +93,8 @@ test "a list goes on until the binder or the sort changes, or a name comes again
     expect reprinted(written) == expected
   }
 }
+
+test "Latin A and Greek Alpha are different names" {
+  statement = each("∀ A \u{391} : S, A = \u{391}", "∀ A : S, A = \u{391}")
+  expect reprinted(statement) == statement
+}
