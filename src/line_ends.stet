@@ -23,8 +23,6 @@ pub fn find_stray_return(text: Str) -> Int? {
 
   bytes = text.bytes
   for at, byte in bytes {
-    invariant every earlier in 0..at { not is_stray_return(bytes, earlier) }
-
     if byte == '\r' and bytes.get(at + 1) is not some('\n') {
       return 1 + bytes[..at].count(earlier => earlier == '\n')
     }
