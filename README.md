@@ -57,8 +57,8 @@ are different names. In a source file, a variable whose name begins with `_` is 
 
 A binder reaches as far to the right as it can. It, `¬` or `-` can begin any operand except a
 function's argument. A sort is any expression, and `∀ x y : S, b` is short for
-`∀ x : S, ∀ y : S, b` if S has no binder in it. `catalog` never puts a name in one list twice, though
-`encode` accepts that.
+`∀ x : S, ∀ y : S, b` if S has no binder in it. `catalog` never puts a name in one list twice,
+though `encode` accepts that.
 
 ## Archives
 An archive begins with the line `nameless 1`, and ends with `end`. Between them are nodes, which are
@@ -93,8 +93,8 @@ both kinds of file, blank lines and lines that begin with `#` are skipped.
   That doesn't cover running out of stack or memory, a letter's number passing 2^63, or a crash on
   the Rust side.
 
-**Proved** for both commands: no line that they go on to read has a CR in it. The search for a stray
-CR finds the line of the first one, and finds nothing in a file that has none.
+**Proved** for both commands: no text with a stray CR is ever read as theorems. The search for one
+gives the line of the first, and finds nothing in a file that has none.
 
 **Checked on every run,** by the Rust side, from its own reading of the archive: each printed line
 encodes back to its theorem's name and structure, and each variable has its hint, unless its body
@@ -113,4 +113,4 @@ proof, that shows that a line can be read in only one way.
   that's allowed.
 
 100,000 short theorems take about 2 seconds, and a statement of a million symbols usually under
-one. The slowest one tried, 200,000 binders with long hints inside 4,000 more, takes 3 seconds.
+one. The slowest one tried, 128 lists of 3,900 variables with long hints, takes 4 seconds.
