@@ -12,17 +12,28 @@
 7. Operators group as README.md's table says, both in what's printed and in what's encoded.
 8. No theorem goes missing in silence because of the way that a file's lines end.
 9. No printed list of variables has a name twice.
+10. A letters file that's accepted changes nothing but made-up names. The same theorems are printed
+    or left out, with the same hints kept, the same lists and the same parentheses.
+11. Where any entry of my letters file matches a variable's sort, a name that's made up for it comes
+    from the closest one.
 
 ## Other rules
 - The syntax of statements, the layout of archives and the three limits on a statement are those in
   README.md. The owner has confirmed them.
-- A variable with no hint, or whose hint clashes, gets its sort's first free letter: Nat n m k, Int
-  i j k, Rat q r s, Real x y z, Complex z w u, Bool b c d, Prop p q r, Type α β γ, Set A B C, List
-  xs ys zs, predicates P Q R, and other functions f g h, if written with `→`. Another constant with
-  a Latin name gives its initial in lower case. Anything else gives x y z, including a sort that's a
+- A variable with no hint, or whose hint clashes, gets its sort's first free letter. If no entry of
+  a letters file matches the sort, the letters are the built-in ones: Nat n m k, Int i j k, Rat q r
+  s, Real x y z, Complex z w u, Bool b c d, Prop p q r, Type α β γ, Set A B C, List xs ys zs,
+  predicates P Q R, and other functions f g h, if written with `→`. Another constant with a Latin
+  name gives its initial in lower case. Anything else gives x y z, including a sort that's a
   variable or begins with `∀`.
 - A letter is free if no enclosing binder has it, and it's no constant or hint anywhere in the
   statement. When none is, the first gets a number, which keeps rising through the statement.
+  Entries and built-in letters with the same first name share its count.
+- An entry's 1,000 characters include any spaces around it, but not its line end or a byte order
+  mark. A comment or a blank line may be any length.
+- In `(_ : P)`, the `_` can't have parentheses of its own, just as a binder's variable can't.
+- The letters file is read and checked in full before the archive is opened, so its faults come
+  first. If both files are `-`, neither is read.
 - A hint may hide a name that isn't needed in its scope, as in `∀ x : S, P x → ∀ x : S, Q x`.
 - Neighboring binders of one kind and sort are listed together, unless the sort has a binder or
   mentions the earlier variable's name. Going inward, a variable whose name is already in the list
