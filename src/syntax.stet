@@ -44,10 +44,12 @@ fn is_letter(c: Char) -> Bool {
   c != 'λ' and c is 'a'..='z' | 'A'..='Z' | 'α'..='ω' | 'Α'..='Ρ' | 'Σ'..='Ω'
 }
 
+pub fn can_continue_name(c: Char) -> Bool { is_letter(c) or c is '0'..='9' | '_' | '\'' }
+
 pub fn is_name(word: Str) -> Bool {
   chars = word.char_list()
   [first, ..] = chars else return false
-  is_letter(first) and chars.all(c => is_letter(c) or c is '0'..='9' | '_' | '\'')
+  is_letter(first) and chars.all(can_continue_name)
 }
 
 pub fn is_numeral(word: Str) -> Bool { not word.is_empty() and word.bytes.all(b => b.is_digit()) }

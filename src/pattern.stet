@@ -1,0 +1,106 @@
+// A pattern says which sorts an entry of a letters file is for. README.md describes them.
+import scan
+import ./syntax { Infix, Prefix, can_continue_name, is_name, is_numeral }
+
+pub type Pattern =
+  | anything                 // `_`
+  | variable(sort: Pattern)  // `(_ : P)`
+  | constant(Text)
+  | numeral(Text)
+  | prefix(Prefix, Pattern)
+  | infix(Infix, Pattern, Pattern)
+
+pub data Malformed { message: Text }
+
+// This recurses, so the caller has to limit the text's size.
+pub fn parse(text: Str) -> Pattern {
+  var parser = Parser { tokens: split_into_tokens(text) }
+  pattern = parser.expression(0)
+  if parser.peek() is not none { fail parser.unexpected("an operator") }
+  pattern
+}
+
+// A token is a numeral, a run of the characters that names have, or any one other character.
+fn split_into_tokens(text: Str) -> List<Text> {
+  var input = scan.new(text), tokens = List<Text>()
+  while input.peek() is some(first) {
+    token: Text = if first.is_digit() {
+      input.eat_chars_while(c => c.is_digit())
+    } else if can_continue_name(first) {
+      input.eat_chars_while(can_continue_name)
+    } else {
+      _ = input.next()
+      "{first}"
+    }
+
+    if not token.trim().is_empty() { tokens.push(token) }
+  }
+
+  tokens
+}
+
+type Parser { tokens: List<Text>, at: Size = 0 }
+
+fn Parser.peek(self) -> Str? { @tokens.get(@at) }
+
+fn Parser.unexpected(self, wanted: Str) -> Malformed {
+  found = if @peek() is some(token) { ", not '{token}'" } else { " before the end of the line" }
+  Malformed { message: "expected {wanted}{found}" }
+}
+
+// Reads as far as the first operator whose level is below `lowest`.
+fn Parser.expression(edit self, lowest: Int) -> Pattern {
+  var pattern = @operand()
+  while @next_operator() is some(operator) and operator.level >= lowest {
+    if operator != :apply { @at += 1 }
+    right = @expression(operator.level + if operator.grouping == :right { 0 } else { 1 })
+    pattern = :infix(operator, pattern, right)
+    if operator.grouping == :neither
+        and @next_operator() is some(next)
+        and next.level == operator.level {
+      message = "'{next.symbol.trim()}' after '{operator.symbol.trim()}' needs parentheses"
+      fail Malformed { message }
+    }
+  }
+
+  pattern
+}
+
+// An application has no token of its own, and is known by its argument's first one.
+fn Parser.next_operator(self) -> Infix? {
+  token = try @peek()
+  if token == "(" or token.char_list().all(can_continue_name) { return Infix.apply }
+  Infix.all.first_where(operator => operator.symbol.trim() == token)
+}
+
+fn Parser.operand(edit self) -> Pattern {
+  token: Text = @peek() else fail @unexpected("a pattern")
+  if Prefix.all.first_where(known => known.symbol == token) is some(operator) {
+    @at += 1
+    return :prefix(operator, @expression(operator.level + 1))
+  }
+
+  if token == "(" { return @enclosed() }
+
+  pattern: Pattern = if token == "_" {
+    :anything
+  } else if is_name(token) {
+    :constant(token)
+  } else if is_numeral(token) {
+    :numeral(token)
+  } else {
+    fail @unexpected("a pattern")
+  }
+
+  @at += 1
+  pattern
+}
+
+fn Parser.enclosed(edit self) -> Pattern {
+  is_variable = @tokens[@at..] is ["(", "_", ":", ..]
+  @at += if is_variable { 3 } else { 1 }
+  inside = @expression(0)
+  if @peek() is not some(")") { fail @unexpected("')'") }
+  @at += 1
+  if is_variable { :variable(inside) } else { inside }
+}
