@@ -1,0 +1,54 @@
+// A letters file, which says what names the group gives to each sort of variable.
+import ./pattern { Malformed, Pattern }
+import ./syntax { is_name }
+
+const longest_entry = 1000  // Both limits are in characters.
+const longest_name = 16
+
+pub type Names = List<Text> where not it.is_empty()
+pub data Entry { names: Names, pattern: Pattern }
+
+// With no entries, every sort has its built-in letters.
+pub type Conventions { pub readonly entries: List<Entry> }
+
+pub data BadEntry { line: Int, message: Text }
+
+pub fn parse(text: Str) -> Conventions {
+  var entries = List<Entry>()
+  for index, line in text.lines() {
+    content = line.trim()
+    if content.is_empty() or content.starts_with("#") { continue }
+    entry = parse_entry(line) catch e { fail BadEntry { line: index + 1, message: e.message } }
+    entries.push(entry)
+  }
+
+  Conventions { entries }
+}
+
+fn parse_entry(line: Str) -> Entry {
+  if line.char_count() > longest_entry {
+    fail Malformed { message: "an entry can have at most {longest_entry.with_commas()} characters" }
+  }
+
+  (before, some(after)) = line.cut(':')
+    else fail Malformed { message: "expected names, a colon and a pattern" }
+  Entry { names: parse_names(before), pattern: pattern.parse(after) }
+}
+
+fn parse_names(text: Str) -> Names {
+  var names = List<Text>()
+  for word in text.words() {
+    if not is_name(word) { fail Malformed { message: "expected a name, not '{word}'" } }
+    if word.char_count() > longest_name {
+      fail Malformed { message: "'{word}' has more than {longest_name} characters" }
+    }
+
+    if names.has(word) {
+      fail Malformed { message: "'{word}' is in this entry twice" }
+    }
+
+    names.push(word)
+  }
+
+  Names.of(names) else fail Malformed { message: "expected a name before the colon" }
+}
