@@ -1,6 +1,7 @@
 // A letters file, which says what names the group gives to each sort of variable.
-import ./pattern { Malformed, Pattern }
+import ./pattern { Malformed, Pattern, matches, symbol_count }
 import ./syntax { is_name }
+import ./term { Term }
 
 const longest_entry = 1000  // Both limits are in characters.
 const longest_name = 16
@@ -10,6 +11,20 @@ pub data Entry { names: Names, pattern: Pattern }
 
 // With no entries, every sort has its built-in letters.
 pub type Conventions { pub readonly entries: List<Entry> }
+
+// Returns the position of the closest entry that matches the sort. `sorts` has those of the binders
+// around it, with the innermost last.
+pub fn Conventions.closest(self, sort: Term, sorts: [read Term]) -> Int? {
+  var closest: Int? = none, most = -1
+  for position, entry in @entries {
+    if matches(entry.pattern, sort, sorts) and symbol_count(entry.pattern) > most {
+      closest = position
+      most = symbol_count(entry.pattern)
+    }
+  }
+
+  closest
+}
 
 pub data BadEntry { line: Int, message: Text }
 

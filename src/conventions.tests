@@ -1,3 +1,5 @@
+import ./statements { term_of }
+
 test "each line is an entry, unless it's blank or a comment" {
   text = "\u{feff}G H : Group\r\n\n \t\n  # a : Nat\n#\x0cb : Nat\n\tα' G:(_ : Ring) "
   expect parse(text).entries == [
@@ -47,4 +49,70 @@ test "an entry has at most 1,000 characters, though other lines may have more" {
     line: 1,
     message: "an entry can have at most 1,000 characters",
   }
+}
+
+// Returns the first name of the closest entry for the last of these binders.
+fn closest_name(letters: Str, binders: Str) -> Text? {
+  statement = term_of("{binders}, 0")
+  var rest: read Term = statement, sorts = List<read Term>()
+  while rest is :binder(_, _, sort, body) {
+    sorts.push(sort)
+    rest = body
+  }
+
+  conventions = parse(letters)
+  last = sorts.size - 1
+  conventions.entries[try conventions.closest(sorts[last], sorts[..last])].names[0]
+}
+
+test "a pattern matches the whole sort, or not at all" {
+  (written, binders, is_match) = each(
+    ("_", "∀ x : ∀ n : Nat, Fin n", true),
+    ("_ → _", "∀ x : ∀ n : Nat, Fin n", false),
+    ("Matrix _ _", "∀ x : Matrix n (n + 1)", true),
+    ("Matrix _ _", "∀ x : Matrix n n Real", false),
+    ("Matrix _ _", "∀ x : Matrix n", false),
+    ("_ Real", "∀ x : Matrix n n Real", true),
+    ("Nat", "∀ x : Set Nat", false),
+    ("Nat", "∀ x : Natural", false),
+    ("Fin 2", "∀ x : Fin 2", true),
+    ("Fin 2", "∀ x : Fin 02", false),
+    ("_ > 0", "∀ x : n > 0", true),
+    ("_ > 0", "∀ x : 0 < n", false),
+    ("_ > 0", "∀ x : n ≥ 0", false),
+    ("¬_", "∀ x : ¬p", true),
+    ("¬_", "∀ x : -p", false),
+    // A name is a constant, and `(_ : P)` is a variable.
+    ("G", "∀ G : Type, ∀ x : G", false),
+    ("(_ : _)", "∀ G : Type, ∀ x : G", true),
+    ("(_ : _)", "∀ H : Type, ∀ x : G", false),
+    ("(_ : Ring)", "∀ R : Ring, ∀ K : Field, ∀ x : R", true),
+    ("(_ : Ring)", "∀ R : Ring, ∀ K : Field, ∀ x : K", false),
+    ("(_ : Ring)", "∀ Ring : Type, ∀ R : Ring, ∀ x : R", false),
+    // A variable's own sort is read where it was written.
+    ("(_ : M (_ : Field))", "∀ K : Field, ∀ V : M K, ∀ R : Ring, ∀ x : V", true),
+    ("(_ : M (_ : Field))", "∀ R : Ring, ∀ V : M R, ∀ K : Field, ∀ x : V", false),
+  )
+  expect (closest_name("a : {written}", binders) is not none) == is_match
+}
+
+test "the entry with the most symbols is the closest, wherever it is" {
+  (further, closer) = each(
+    ("_", "_ _"),
+    ("_ _", "_ _ _"),
+    ("_ _ _", "F _ _"),
+    ("_ _ _", "_ (_ : _) _"),
+    ("F _ _", "_ (_ : Ring) _"),
+    ("F _ _", "_ _ (-2)"),
+    ("_ _ (-_)", "_ _ (-2)"),
+    ("_ (_ : Ring) _", "F _ (-2)"),
+  )
+  letters = each("a : {further}\nb : {closer}", "b : {closer}\na : {further}")
+  expect closest_name(letters, "∀ R : Ring, ∀ x : F R (-2)") == "b"
+}
+
+test "a tie goes to the earlier line" {
+  patterns = ["F _ _", "_ (_ : _) _", "_ _ (-_)"]
+  letters = "a : {patterns[each(0..3)]}\nb : {patterns[each(0..3)]}\nc : {patterns[each(0..3)]}"
+  expect closest_name(letters, "∀ R : Ring, ∀ x : F R (-2)") == "a"
 }

@@ -1,6 +1,7 @@
 // A pattern says which sorts an entry of a letters file is for. README.md describes them.
 import scan
 import ./syntax { Infix, Prefix, can_continue_name, is_name, is_numeral }
+import ./term { Term }
 
 pub type Pattern =
   | anything                 // `_`
@@ -9,6 +10,36 @@ pub type Pattern =
   | numeral(Text)
   | prefix(Prefix, Pattern)
   | infix(Infix, Pattern, Pattern)
+
+// `sorts` has the sorts of the binders around the term, with the innermost last.
+pub fn matches(pattern: Pattern, term: Term, sorts: [read Term]) -> Bool {
+  match pattern {
+    :anything => true
+    :variable(sort) => {
+      :variable(index) = term else return false
+      at = sorts.size - 1 - index
+      at >= 0 and matches(sort, sorts[at], sorts[..at])
+    }
+    :constant(name) => term is :constant(constant) and constant == name
+    :numeral(digits) => term is :numeral(written) and written == digits
+    :prefix(operator, operand) =>
+      term is :prefix(written, inner) and written == operator and matches(operand, inner, sorts)
+    :infix(operator, left, right) => term is :infix(written, first, second)
+      and written == operator
+      and matches(left, first, sorts)
+      and matches(right, second, sorts)
+  }
+}
+
+// Of the patterns that match a sort, the one with the most symbols is the closest.
+pub fn symbol_count(pattern: Pattern) -> Int {
+  match pattern {
+    :anything => 0
+    :constant(_) | :numeral(_) => 1
+    :variable(inner) | :prefix(_, inner) => 1 + symbol_count(inner)
+    :infix(_, left, right) => 1 + symbol_count(left) + symbol_count(right)
+  }
+}
 
 pub data Malformed { message: Text }
 
