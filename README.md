@@ -33,6 +33,42 @@ if it's a pipe that was closed.
 Only LF or CR LF ends a line. A carriage return (CR) anywhere else makes its line malformed, even in
 a comment, and the first one is reported ahead of any other malformed line.
 
+## Your own letters
+`catalog ARCHIVE --letters FILE` takes made-up names from a file such as demo/house.letters:
+
+    G H K : Group
+    a b c : carrier _
+    r s t : carrier (_ : Ring)
+    u v w : (_ : Module _)
+    h : _ > _
+
+Without it, the first theorem here would begin `∀ g : Group, ∀ c c1 c2 : carrier g`:
+
+    $ tmp/main encode demo/algebra.txt | tmp/main catalog - --letters demo/house.letters
+    mul_assoc: ∀ G : Group, ∀ a b c : carrier G, a * b * c = a * (b * c)
+    add_comm: ∀ R : Ring, ∀ r s : carrier R, r + s = s + r
+    sub_self: ∀ V : Module Real, ∀ u : V, u - u = 0
+
+Each line that isn't blank or a comment is an entry of at most 1,000 characters: one or more
+different names of at most 16 characters each, a colon and a pattern. A pattern is written like a
+statement with no binder, and has to match the whole sort. Spacing and spare parentheses don't
+matter.
+
+| In a pattern | Matches | Counts |
+|-|-|-|
+| `_` | Any expression. No longer name may begin with `_`. | 0 |
+| `(_ : P)` | A variable whose own sort matches the pattern P. | 1 more than P |
+| A name | That constant, and never a variable. | 1 |
+| A numeral, an operator or an application | Itself. | 1 |
+
+A variable with no hint, or whose hint clashes, takes its name from the closest entry that matches
+its sort. That's the one whose pattern counts the most, and a tie goes to the earlier line. It gets
+the entry's first name that no enclosing binder has, and that's no constant or hint in the
+statement, or else the first name with a number. If no entry matches, the built-in letters apply.
+
+A letters file that can't be read or has a malformed line is refused as an archive is, and ahead of
+it. Either file may be `-` for standard input, but not both.
+
 ## Statements
 A source file or a catalog has a line `name: statement` for each theorem. A name is a Latin or Greek
 letter other than λ, and then any letters, digits, `_` or `'`. One that no binder introduces is a
@@ -63,7 +99,7 @@ though `encode` accepts that.
 ## Archives
 An archive begins with the line `nameless 1`, and ends with `end`. Between them are nodes, which are
 numbered from 0, and theorems. Each refers only to earlier nodes, as in demo/clashes.archive. In
-both kinds of file, blank lines and lines that begin with `#` are skipped.
+every kind of file, blank lines and lines that begin with `#` are skipped.
 
 | Line | Meaning |
 |-|-|

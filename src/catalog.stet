@@ -1,6 +1,7 @@
 // Prints an archive's theorems, each one only after the Rust encoder has confirmed it.
 import system
 import ./archive { Archive, Theorem, Unexpandable, is_true_of, max_bytes }
+import ./conventions { Conventions }
 import ./grammar {
   Written, has_fewest_parentheses, is_grammatical, lists_no_name_twice, reading, spelling,
 }
@@ -29,7 +30,12 @@ spec fn is_entry(line: Str, name: Str, statement: Term) -> Bool {
 spec fn turn() -> Int { Console.print.calls.size + report_left_out.calls.size }
 
 // Returns whether every theorem was printed. One that can't be is reported, and the rest go on.
-pub fn print(stored: Archive, checker: Checker, max_symbols: Size) -> Bool {
+pub fn print(
+  stored: Archive,
+  checker: Checker,
+  max_symbols: Size,
+  conventions: Conventions,
+) -> Bool {
   // The encoder is only ever shown the right line for the theorem whose turn it is, and never one
   // for a theorem that's to be left out.
   claim before Checker.compare(_, position, line) {
@@ -70,7 +76,7 @@ pub fn print(stored: Archive, checker: Checker, max_symbols: Size) -> Bool {
   for position, theorem in stored.theorems {
     invariant turn() == position
 
-    entry = readable_entry(stored, theorem, max_symbols) catch problem {
+    entry = readable_entry(stored, theorem, max_symbols, conventions) catch problem {
       report_left_out(theorem, :unexpandable(problem), max_symbols)
       is_complete = false
       continue
@@ -89,7 +95,12 @@ pub fn print(stored: Archive, checker: Checker, max_symbols: Size) -> Bool {
   is_complete
 }
 
-fn readable_entry(stored: Archive, theorem: Theorem, max_symbols: Size) -> Text {
+fn readable_entry(
+  stored: Archive,
+  theorem: Theorem,
+  max_symbols: Size,
+  conventions: Conventions,
+) -> Text {
   proved require stored.theorems.has(theorem)
   claim if succeeds { is_entry(result, theorem.name, stored.statement(theorem)) }
 
@@ -97,7 +108,7 @@ fn readable_entry(stored: Archive, theorem: Theorem, max_symbols: Size) -> Text 
   claim terminates
   claim never panics except [naming.out_of_numbers, "deep recursion", "deep values"]
 
-  statement = naming.choose_names(stored.expand(theorem, max_symbols))
+  statement = naming.choose_names(stored.expand(theorem, max_symbols), conventions)
   "{theorem.name}: {printer.print(statement)}"
 }
 

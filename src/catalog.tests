@@ -9,7 +9,7 @@ with Log = FakeLog.new(), Stdout, Console = FakeStdout.new()
 test "a statement that the encoder doesn't confirm isn't printed" {
   stored = archive.parse(Legacy.encode("t: a < b\nu: c"))
   other = Checker.open(Legacy.encode("t: b < a\nu: c"))
-  expect not print(stored, other, 100)
+  expect not print(stored, other, 100, Conventions())
   expect Stdout.out == "u: c\n"
   expect Log.lines is [line]
     and line.contains("t is left out: its readable form doesn't encode back")
@@ -18,7 +18,7 @@ test "a statement that the encoder doesn't confirm isn't printed" {
 test "a statement that drops a hint for no reason isn't printed" {
   stored = archive.parse(Legacy.encode("t: ∀ _a : Nat, _a\nu: c"))
   other = Checker.open(Legacy.encode("t: ∀ a : Nat, a\nu: c"))
-  expect not print(stored, other, 100)
+  expect not print(stored, other, 100, Conventions())
   expect Stdout.out == "u: c\n"
   expect Log.lines is [line] and line.contains("t is left out: its readable form drops a hint")
 }
@@ -30,7 +30,7 @@ test "each reason has its own words, and the theorem after it is still printed" 
   text.add("theorem loose 0\ntheorem a 1\ntheorem deep 4097\ntheorem b 2\n")
   text.add("theorem large 4098\ntheorem c 3\nend\n")
 
-  expect not print(archive.parse(text), Checker.open(text), 5000)
+  expect not print(archive.parse(text), Checker.open(text), 5000, Conventions())
   expect Stdout.out == "a: 1\nb: -1\nc: --1\n"
   expect Log.lines == [
     "theorems: loose is left out: it has a variable that nothing introduces",
@@ -44,7 +44,7 @@ test "a long name that's shared many times is left out, and the next theorem is 
   for number in 2..=9 { text.add("{number} add {number - 1} {number - 1}\n") }
   text.add("theorem long 9\ntheorem short 0\nend\n")
 
-  expect not print(archive.parse(text), Checker.open(text), 1000)
+  expect not print(archive.parse(text), Checker.open(text), 1000, Conventions())
   expect Stdout.out == "short: 1\n"
   expect Log.lines == [
     "theorems: long is left out: its names and numerals take more than 100,000 bytes"
@@ -54,7 +54,7 @@ test "a long name that's shared many times is left out, and the next theorem is 
 
 fn entry_of(text: Str) -> Text {
   stored = archive.parse(text)
-  readable_entry(stored, stored.theorems[0], 1000)
+  readable_entry(stored, stored.theorems[0], 1000, Conventions())
 }
 
 test "a printed statement encodes back, and the old reader sees no change in it" (seed: u64) {
@@ -82,7 +82,7 @@ test "the limit on symbols bounds a line's size, whichever words are long" (seed
     text = random_archive(edit rng, operators)
     stored = archive.parse(text.replace(" {kind} {first}", " {kind} {first.repeat(size)}"))
     max_symbols = 2 * operators + 1
-    entry = readable_entry(stored, stored.theorems[0], max_symbols) catch _ {
+    entry = readable_entry(stored, stored.theorems[0], max_symbols, Conventions()) catch _ {
       expect size > 100
       continue
     }
@@ -209,7 +209,7 @@ test "a damaged archive is refused, or both readers agree on it" (seed: u64) {
     stored = archive.parse(text) catch _ { continue }
     checker = Checker.open(text)
     for position, theorem in stored.theorems {
-      entry = readable_entry(stored, theorem, 1000) catch problem {
+      entry = readable_entry(stored, theorem, 1000, Conventions()) catch problem {
         expect problem == :loose_variable and Legacy.numbered_catalog(text).contains("_?")
         continue
       }

@@ -9,8 +9,10 @@ const longest_name = 16
 pub type Names = List<Text> where not it.is_empty()
 pub data Entry { names: Names, pattern: Pattern }
 
-// With no entries, every sort has its built-in letters.
 pub type Conventions { pub readonly entries: List<Entry> }
+
+// With no entries, every sort has its built-in letters.
+pub fn Conventions.new() -> Conventions { Conventions { entries: [] } }
 
 // Returns the position of the closest entry that matches the sort. `sorts` has those of the binders
 // around it, with the innermost last.

@@ -1,5 +1,6 @@
 import random
 import ./archive
+import ./conventions { Conventions }
 import ./naming { Named, choose_names }
 import ./printer
 import ./statements { archive_with_clashes, random_archive }
@@ -231,7 +232,7 @@ test "the check on hints agrees with a slow model" (seed: u64) {
     text = random_archive(edit rng, operators)
     stored = archive.parse(text)
     statement = stored.expand(stored.theorems[0], 1000)
-    named = choose_names(with_other_hints(statement, edit rng))
+    named = choose_names(with_other_hints(statement, edit rng), Conventions())
     expected: Verdict = if drops_a_hint(statement, named, []) { :hint_dropped } else { :faithful }
     expect Checker.open(text).compare(0, "t: {printer.print(named)}") == expected
   }

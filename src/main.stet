@@ -1,15 +1,17 @@
-// theorems catalog ARCHIVE [--max-symbols N]
+// theorems catalog ARCHIVE [--letters FILE] [--max-symbols N]
 // theorems encode SOURCE
 import cli
 import io
 import system
 import ./archive
 import ./catalog
+import ./conventions { Conventions }
 import ./legacy { Checker, Legacy }
 import ./line_ends { find_stray_return, hides_no_line }
 
-// No reader is given a text in which the way that its lines end could hide a theorem.
+// No reader is given a text in which the way that its lines end could hide another line.
 claim before archive.parse(text) { hides_no_line(text) }
+claim before conventions.parse(text) { hides_no_line(text) }
 claim before Checker.open(text) { hides_no_line(text) }
 claim before Legacy.encode(text) { hides_no_line(text) }
 
@@ -17,15 +19,23 @@ claim before Legacy.encode(text) { hides_no_line(text) }
 data Options { command: Command }
 
 type Command =
-  | catalog(archive: cli.FileOrDash, Limits)  // print an archive's theorems with readable names
-  | encode(source: cli.FileOrDash)            // turn lines of `name: statement` into an archive
+  | catalog(archive: cli.FileOrDash, Settings)  // print an archive's theorems with readable names
+  | encode(source: cli.FileOrDash)              // turn lines of `name: statement` into an archive
 
-data Limits {
+data Settings {
+  // take made-up names from FILE, whose lines give names and a pattern for their sort, as in
+  // `G H K : Group`, `a b c : carrier _` or `r s t : carrier (_ : Ring)`.
+  // `_` matches any expression, and `(_ : P)` a variable whose sort matches P.
+  // The closest match is used
+  letters: cli.FileOrDash?,
   max_symbols: Size = 1_000_000,  // leave out a statement that expands to more than this
 }
 
 Options is cli.Cli { command as "COMMAND" }
-Limits is cli.Cli { max_symbols as "--max-symbols N" }
+
+Settings is cli.Cli {
+  letters as "--letters FILE", max_symbols as "--max-symbols N"
+}
 
 type BadInput { message: Text }
 
@@ -48,25 +58,36 @@ fn read_text(file: cli.FileOrDash) -> Text {
   text
 }
 
-fn print_catalog(file: cli.FileOrDash, limits: Limits) -> u8 {
+fn read_conventions(letters: cli.FileOrDash?) -> Conventions {
+  file = letters else return Conventions()
+  text = read_text(file)
+  conventions.parse(text) catch e { fail bad_line(file, e.line, e.message) }
+}
+
+fn print_catalog(file: cli.FileOrDash, settings: Settings) -> u8 {
   // Nothing is printed but the lines that the encoder confirms.
   claim never uses Stdout except [catalog.print]
   claim if succeeds and result == 0 { catalog.print returned true }
 
   // The catalog is of what the file says, under the limit that was asked for, and the encoder reads
   // the same text.
-  claim before catalog.print(stored, _, max_symbols) {
+  claim before catalog.print(stored, _, max_symbols, _) {
     last read_text(from) returned contents
       and from == file
       and stored.is_read_from(contents.lines())
       and Checker.open(contents) returned _
-      and max_symbols == limits.max_symbols
+      and max_symbols == settings.max_symbols
   }
 
+  if file.path() is none and settings.letters is some(letters) and letters.path() is none {
+    fail BadInput { message: "the archive and the letters file can't both be standard input" }
+  }
+
+  chosen = read_conventions(settings.letters)
   text = read_text(file)
   stored = archive.parse(text) catch e { fail bad_line(file, e.line, e.flaw.message) }
   checker = Checker.open(text) catch e { fail bad_line(file, e.line, e.message) }
-  if catalog.print(stored, checker, limits.max_symbols) { 0 } else { 1 }
+  if catalog.print(stored, checker, settings.max_symbols, chosen) { 0 } else { 1 }
 }
 
 fn print_archive(source: cli.FileOrDash) -> u8 {
@@ -78,7 +99,7 @@ fn print_archive(source: cli.FileOrDash) -> u8 {
 
 fn run(command: Command) -> u8 {
   match command {
-    :catalog(file, limits) => print_catalog(file, limits)
+    :catalog(file, settings) => print_catalog(file, settings)
     :encode(source) => print_archive(source)
   }
 }
@@ -91,8 +112,8 @@ fn main() -> u8 {
 
   // If a catalog was asked for, success means that it was made, of that file and under that limit.
   claim after cli.read<Options>(_, _, _, _, _) returned asked {
-    if result == 0 and asked.command is :catalog(file, limits) {
-      print_catalog(file, limits) returned 0
+    if result == 0 and asked.command is :catalog(file, settings) {
+      print_catalog(file, settings) returned 0
     }
   }
 

@@ -3,6 +3,7 @@
 // A `scope` has the names of the binders around a term, with the innermost last.
 part proofs/naming
 
+import ./conventions { Conventions }
 import ./letters
 import ./outline { Need, Outline, needs }
 import ./syntax { Binder, Infix, Prefix }
@@ -78,7 +79,17 @@ spec fn has_hint(term: Term, name: Text) -> Bool {
 // The names that come with a statement.
 data Given { constants: Set<Text> = Set(), hints: Set<Text> = Set() }
 
-pub fn choose_names(statement: Term) -> Named {
+// A walk through one statement.
+data Namer {
+  outline: Outline,
+  given: Given,
+  conventions: read Conventions,
+  scope: List<Text> = [],
+  sorts: List<read Term> = [],      // The sort of each variable in the scope.
+  numbers: Map<Text, Int> = Map(),  // The last one that each letter got, so none is tried twice.
+}
+
+pub fn choose_names(statement: Term, conventions: Conventions) -> Named {
   proved require is_closed(statement, 0) and level_count(statement) <= deepest
 
   // No name hides a variable or a constant that's needed inside its scope.
@@ -91,11 +102,12 @@ pub fn choose_names(statement: Term) -> Named {
   claim terminates
   claim never panics except [out_of_numbers, "deep recursion"]
 
-  var given = Given {}, scope = List<Text>(), numbers = Map<Text, Int>()
+  var given = Given {}
   given.collect(statement)
   proof nothing_hidden_at_first(statement, 0)
-  outline = Outline(statement)
-  name_term(statement, outline.root(), outline, given, edit scope, edit numbers)
+  var namer = Namer { outline: Outline(statement), given, conventions }
+  root = namer.outline.root()
+  namer.name_term(statement, root)
 }
 
 fn Given.collect(edit self, term: Term) {
@@ -124,46 +136,41 @@ fn Given.collect(edit self, term: Term) {
 }
 
 // `at` is the term's position in the statement's outline.
-fn name_term(
-  term: Term,
-  at: Int,
-  outline: Outline,
-  given: Given,
-  edit scope: List<Text>,
-  edit numbers: Map<Text, Int>,
-) -> Named {
-  proved require is_closed(term, scope.size) and outline.has_at(at, term, scope.size)
-  proved require is_collected(term, given) and is_visible(term, scope, 0)
-  claim scope == old scope
-  claim means(result, old scope, term) and keeps_hints(result, old scope, term)
+fn Namer.name_term(edit self, term: Term, at: Int) -> Named {
+  from term
+  proved require is_closed(term, @scope.size) and @outline.has_at(at, term, @scope.size)
+  proved require is_collected(term, @given) and is_visible(term, @scope, 0)
+  claim @scope == old @scope
+  claim means(result, old @scope, term) and keeps_hints(result, old @scope, term)
 
   match term {
-    :variable(index) => :name(scope[scope.size - 1 - index])
+    :variable(index) => :name(@scope[@scope.size - 1 - index])
     :constant(name) => :name(name)
     :numeral(digits) => :numeral(digits)
-    :prefix(operator, operand) =>
-      :prefix(operator, name_term(operand, at - 1, outline, given, edit scope, edit numbers))
+    :prefix(operator, operand) => :prefix(operator, @name_term(operand, at - 1))
     :infix(operator, left, right) => {
-      named_left = name_term(left, outline.before(at - 1), outline, given, edit scope, edit numbers)
-      named_right = name_term(right, at - 1, outline, given, edit scope, edit numbers)
+      named_left = @name_term(left, @outline.before(at - 1))
+      named_right = @name_term(right, at - 1)
       :infix(operator, named_left, named_right)
     }
     :binder(kind, hint, sort, body) => {
-      named_sort = name_term(sort, outline.before(at - 1), outline, given, edit scope, edit numbers)
-      proof if hint is some(wanted) { only_its_meaning_is_hidden(wanted, body, scope, 1) }
+      named_sort = @name_term(sort, @outline.before(at - 1))
+      proof if hint is some(wanted) { only_its_meaning_is_hidden(wanted, body, @scope, 1) }
       name: Text = if hint is some(wanted)
-          and not outline.has_need(at - 1, meaning(wanted, scope)) {
+          and not @outline.has_need(at - 1, meaning(wanted, @scope)) {
         wanted
       } else {
-        make_up_name(sort, given, scope, edit numbers)
+        @make_up_name(sort)
       }
 
-      proof unused_name_hides_nothing(name, body, scope, 1)
-      proof stays_visible(name, body, scope, 0)
-      proof if hint is some(wanted) { hiding_is_unwritable(wanted, body, scope) }
-      scope.push(name)
-      named_body = name_term(body, at - 1, outline, given, edit scope, edit numbers)
-      _ = scope.pop()
+      proof unused_name_hides_nothing(name, body, @scope, 1)
+      proof stays_visible(name, body, @scope, 0)
+      proof if hint is some(wanted) { hiding_is_unwritable(wanted, body, @scope) }
+      @scope.push(name)
+      @sorts.push(sort)
+      named_body = @name_term(body, at - 1)
+      _ = @scope.pop()
+      _ = @sorts.pop()
       :binder(kind, name, named_sort, named_body)
     }
   }
@@ -174,23 +181,30 @@ fn meaning(name: Text, scope: [Text]) -> Need {
   if scope.find_last(name) is some(outer) { :variable(outer) } else { :constant(name) }
 }
 
-// Returns the sort's first free letter, or else its first letter with a number. `numbers` has the
-// last number that each letter was given in this statement, so that none is tried twice.
-fn make_up_name(sort: Term, given: Given, scope: [Text], edit numbers: Map<Text, Int>) -> Text {
-  claim not given.hints.has(result) and not given.constants.has(result) and not scope.has(result)
+fn Namer.make_up_name(edit self, sort: Term) -> Text {
+  conventions = @conventions
+  if conventions.closest(sort, @sorts) is some(entry) {
+    @pick(conventions.entries[entry].names)
+  } else {
+    @pick(letters.conventional(sort))
+  }
+}
 
-  choices = letters.conventional(sort)
+// Returns the first choice that's free, or else the first with a number.
+fn Namer.pick(edit self, choices: [Text]) -> Text {
+  claim not @given.hints.has(result) and not @given.constants.has(result) and not @scope.has(result)
+
   for letter in choices {
-    if is_free(letter, given, scope) { return letter }
+    if is_free(letter, @given, @scope) { return letter }
   }
 
-  edit number = numbers.get_or_insert(choices[0], 0)
+  edit number = @numbers.get_or_insert(choices[0], 0)
   loop {
     decreases Int.max_value() - number
 
     number = number.checked_add(1) else out_of_numbers()
     numbered = "{choices[0]}{number}"
-    if is_free(numbered, given, scope) { return numbered }
+    if is_free(numbered, @given, @scope) { return numbered }
   }
 }
 

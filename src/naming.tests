@@ -10,7 +10,9 @@ fn binder_names(named: Named) -> List<Text> {
 }
 
 // Returns the names that the statement's binders get, from left to right.
-fn names(statement: Str) -> Text { binder_names(choose_names(term_of(statement))).join(" ") }
+fn names(statement: Str, entries: Str = "") -> Text {
+  binder_names(choose_names(term_of(statement), conventions.parse(entries))).join(" ")
+}
 
 test "a variable with no hint gets its sort's first free letter" {
   expect names("∀ _a _b : Nat, ∀ _c : Real, ∀ _d _e : Int, ∀ _f : Nat, 0") == "n m x i j k"
@@ -45,4 +47,31 @@ test "a hint gives way to a variable or a constant that's needed" {
 
 test "a hint that gave way leaves its name to an inner one" {
   expect names("∀ e_2 : Real, P e ∧ ∀ e_3 : Real, e_2 < e_3") == "x e"
+}
+
+test "an entry beats the built-in letters, which apply if none matches" {
+  expect names("∀ _a : Nat, ∀ _b : Group, ∀ _c : Real, 0", "G H : Group\ni : Nat") == "i G x"
+  expect names("∀ _a : Nat, ∀ _b : Real, 0", "t : _") == "t t1"
+}
+
+test "an entry names a variable whose hint clashes, and not one whose hint is kept" {
+  expect names("∀ g : G, ∃ g_2 : G, g ≠ g_2", "a : G") == "g a"
+}
+
+test "if none of the closest entry's names is free, its first gets a number" {
+  entries = "t u : _\na b : F _"
+  expect names("∀ _a _b _c _d : F 0, 0", entries) == "a b a1 a2"
+  expect names("∀ _a _b : F a, ∀ a1 : S, 0", entries) == "b a2 a1"
+  expect names("∀ _a _b _c _d : S, 0", "x x1 : S") == "x x1 x2 x3"
+}
+
+test "entries and built-in letters with the same first name share its count" {
+  statement = "∀ n m k : S, (∀ _a : Card, 0) ∧ (∀ _a : Nat, 0) ∧ (∀ _a : Ord, 0) ∧ ∀ _a : Fin, 0"
+  expect names(statement, "n : Card\nn m : Ord\nm n : Fin") == "n m k n1 n2 n3 m1"
+}
+
+test "a variable is matched by its own sort, whichever binders have come and gone" {
+  entries = "r : (_ : Ring)\nc : (_ : Field)"
+  expect names("∀ R : Ring, (∀ K : Field, ∀ _a : K, 0) ∧ ∀ _a : R, 0", entries) == "R K c r"
+  expect names("∀ R : Ring, ∀ f : (∀ K : Field, ∀ _a : R, K), ∀ _a : R, 0", entries) == "R f K r r"
 }

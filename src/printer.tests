@@ -1,8 +1,9 @@
 import random
+import ./conventions { Conventions }
 import ./naming { choose_names }
 import ./statements { term_of }
 
-fn reprinted(statement: Str) -> Text { print(choose_names(term_of(statement))) }
+fn reprinted(statement: Str) -> Text { print(choose_names(term_of(statement), Conventions())) }
 
 test "parentheses that aren't needed are dropped" {
   (written, expected) = each(
