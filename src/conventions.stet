@@ -1,5 +1,6 @@
 // A letters file, which says what names the group gives to each sort of variable.
 import ./pattern { Malformed, Pattern, matches, symbol_count }
+import ./pattern_index { PatternIndex }
 import ./syntax { is_name }
 import ./term { Term }
 
@@ -9,37 +10,50 @@ const longest_name = 16
 pub type Names = List<Text> where not it.is_empty()
 pub data Entry { names: Names, pattern: Pattern }
 
-pub type Conventions { pub readonly entries: List<Entry> }
+pub type Conventions {
+  pub readonly entries: List<Entry> = [],
+  symbol_counts: List<Int> = [],  // For each entry's pattern.
+  index: PatternIndex = PatternIndex(),
+}
 
 // With no entries, every sort has its built-in letters.
-pub fn Conventions.new() -> Conventions { Conventions { entries: [] } }
+pub fn Conventions.new() -> Conventions { Conventions {} }
+
+fn Conventions.add(edit self, take entry: Entry) {
+  @symbol_counts.push(symbol_count(entry.pattern))
+  @index.add(entry.pattern)
+  @entries.push(entry)
+}
 
 // Returns the position of the closest entry that matches the sort. `sorts` has those of the binders
 // around it, with the innermost last.
 pub fn Conventions.closest(self, sort: Term, sorts: [read Term]) -> Int? {
-  var closest: Int? = none, most = -1
-  for position, entry in @entries {
-    if matches(entry.pattern, sort, sorts) and symbol_count(entry.pattern) > most {
-      closest = position
-      most = symbol_count(entry.pattern)
-    }
+  var closest: Int? = none
+  for position in @index.candidates(sort, sorts) {
+    if closest is some(rival) and not @is_closer(position, rival) { continue }
+    if matches(@entries[position].pattern, sort, sorts) { closest = position }
   }
 
   closest
 }
 
+fn Conventions.is_closer(self, position: Int, rival: Int) -> Bool {
+  count = @symbol_counts[position]
+  count > @symbol_counts[rival] or (count == @symbol_counts[rival] and position < rival)
+}
+
 pub data BadEntry { line: Int, message: Text }
 
 pub fn parse(text: Str) -> Conventions {
-  var entries = List<Entry>()
+  var conventions = Conventions()
   for index, line in text.lines() {
     content = line.trim()
     if content.is_empty() or content.starts_with("#") { continue }
     entry = parse_entry(line) catch e { fail BadEntry { line: index + 1, message: e.message } }
-    entries.push(entry)
+    conventions.add(entry)
   }
 
-  Conventions { entries }
+  conventions
 }
 
 fn parse_entry(line: Str) -> Entry {

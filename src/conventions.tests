@@ -1,3 +1,4 @@
+import random
 import ./statements { term_of }
 
 test "each line is an entry, unless it's blank or a comment" {
@@ -115,4 +116,61 @@ test "a tie goes to the earlier line" {
   patterns = ["F _ _", "_ (_ : _) _", "_ _ (-_)"]
   letters = "a : {patterns[each(0..3)]}\nb : {patterns[each(0..3)]}\nc : {patterns[each(0..3)]}"
   expect closest_name(letters, "∀ R : Ring, ∀ x : F R (-2)") == "a"
+}
+
+test "long words that differ only at the end are told apart" {
+  long = each("a", "1", "α").repeat(300)
+  letters = "a : {long}1\nb : {long}2"
+  expect closest_name(letters, "∀ x : {long}2") == "b"
+  expect closest_name(letters, "∀ x : {long}3") is none
+}
+
+// These have few kinds of symbol, so that many patterns match. `special` makes the other leaves.
+fn random_expression(edit rng: random.Rng, depth: Int, special: [Text]) -> Text {
+  roll = rng.below(if depth == 0 { 5 } else { 10 })
+  if roll < 2 { return ["F", "2"][roll] }
+  if roll < 5 { return special[rng.below(special.size)] }
+
+  first = random_expression(edit rng, depth - 1, special)
+  if roll == 5 { return "(-{first})" }
+  second = random_expression(edit rng, depth - 1, special)
+  if roll == 6 { "({first} - {second})" } else { "({first} {second})" }
+}
+
+// The plain way, which tries every entry.
+fn closest_by_search(entries: [Entry], sort: Term, sorts: [read Term]) -> Int? {
+  var closest: Int? = none, most = -1
+  for position, entry in entries {
+    if matches(entry.pattern, sort, sorts) and symbol_count(entry.pattern) > most {
+      closest = position
+      most = symbol_count(entry.pattern)
+    }
+  }
+
+  closest
+}
+
+test "the index finds the entry that trying each one would" (seed: u64) {
+  var rng = random.new(seed)
+  var letters = "", holes: List<Text> = ["_", "_", "_"]
+  for _ in 0..rng.below(40) {
+    written = random_expression(edit rng, rng.below(3), holes)
+    letters.add("a : {written}\n")
+    if written.size < 20 { holes.push("(_ : {written})") }
+  }
+
+  var binders = "", variables: List<Text> = ["(∀ y : F, y)"]
+  for number in 0..30 {
+    binders.add("∀ x{number} : {random_expression(edit rng, rng.below(4), variables)}, ")
+    variables.push("x{number}")
+  }
+
+  conventions = parse(letters)
+  statement = term_of("{binders}0")
+  var rest: read Term = statement, sorts = List<read Term>()
+  while rest is :binder(_, _, sort, body) {
+    expect conventions.closest(sort, sorts) == closest_by_search(conventions.entries, sort, sorts)
+    sorts.push(sort)
+    rest = body
+  }
 }

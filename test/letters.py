@@ -1,0 +1,62 @@
+#!/usr/bin/env python3
+"""Runs the built program, $PROGRAM, with long letters files and the largest entries they allow."""
+import os
+import subprocess
+import time
+
+
+def encoded(source):
+    command = [os.environ["PROGRAM"], "encode", "-"]
+    return subprocess.check_output(command, input=source, encoding="utf-8")
+
+
+def timed(archive, *options):
+    start = time.monotonic()
+    command = [os.environ["PROGRAM"], "catalog", "-", *options]
+    printed = subprocess.check_output(command, input=archive, encoding="utf-8")
+    return printed, time.monotonic() - start
+
+
+def catalog(label, archive, entries):
+    """Returns the catalog, which shouldn't take much more than twice as long with the entries."""
+    with open("letters", "w", encoding="utf-8") as file:
+        file.write("\n".join(entries))
+    _, without = timed(archive)
+    printed, seconds = timed(archive, "--letters", "letters")
+    print(f"{label}: {seconds:.1f} s, and {without:.1f} s without the letters")
+    assert seconds < 2 * without + 2, label
+    return printed
+
+
+def archive_of(nodes):
+    lines = "".join(f"{number} {node}\n" for number, node in enumerate(nodes))
+    return f"nameless 1\n{lines}theorem t {len(nodes) - 1}\nend\n"
+
+
+line = "t{0}: ∀ R : Ring{1}, ∀ {2} {3} {4} : carrier R, {2} * ({3} + {4}) = f{0} {4}\n"
+many = encoded("".join(line.format(n, n % 900, "_a", "_b", "_c") for n in range(100_000)))
+entries = [f"a{n} b c : carrier (_ : Ring{n})" for n in range(900)] + ["x : carrier _"] * 100
+assert catalog("100,000 theorems and 1,000 entries", many, entries) == "".join(
+    line.format(n, n % 900, f"a{n % 900}", "b", "c") for n in range(100_000)
+)
+
+# The stack isn't covered by any proof, so these match the deepest patterns at the deepest level.
+negations = "¬" * 997
+chain = "∀ v0 : S, " + "".join(f"∀ v{n + 1} : v{n}, " for n in range(248))
+for label, pattern, binders, sort in [
+    ("deep in prefixes", f"{negations}S", "", f"{negations}S"),
+    ("deep in parentheses", "(" * 498 + "S" + ")" * 498, "", "S"),
+    ("deep on the left", "_" + "+_" * 498, "", "a" + " + a" * 498),
+    ("deep on the right", "_" + "→_" * 498, "", "a" + " → a" * 498),
+    ("deep in variables", "(_:" * 249 + "S" + ")" * 249, chain, "v248"),
+    ("deep through a variable", f"(_:{negations[4:]}S)", f"∀ v : {negations[4:]}S, ", "v"),
+]:
+    levels = 4094 - binders.count("∀") - sum(sort.count(symbol) for symbol in "¬+→")
+    line = f"t: {binders}{'¬' * levels}∀ _0 : {sort}, _0\n"
+    assert catalog(label, encoded(line), [f"u:{pattern}"]) == line.replace("_0", "u"), label
+
+# The sort of each of nearly 200,000 variables is one whose own sort is a name of 50 MB.
+nodes = [f"const {'a' * 50_000_000}", "var 0", "lambda _ 1 1"]
+nodes += [f"add {n} {n}" for n in range(2, 19)] + ["add 19 18", "forall V 0 20"]
+printed = catalog("a huge name behind a variable", archive_of(nodes), ["r : (_ : Ring)", "u : _"])
+assert printed.count("λ u : V, u") == 196_608
