@@ -86,6 +86,7 @@ data Namer {
   conventions: read Conventions,
   scope: List<Text> = [],
   sorts: List<read Term> = [],      // The sort of each variable in the scope.
+  made_up: Set<Text> = Set(),       // The names in the scope that aren't hints.
   numbers: Map<Text, Int> = Map(),  // The last one that each letter got, so none is tried twice.
 }
 
@@ -168,9 +169,11 @@ fn Namer.name_term(edit self, term: Term, at: Int) -> Named {
       proof if hint is some(wanted) { hiding_is_unwritable(wanted, body, @scope) }
       @scope.push(name)
       @sorts.push(sort)
+      if hint != name { @made_up.add(name) }
       named_body = @name_term(body, at - 1)
       _ = @scope.pop()
       _ = @sorts.pop()
+      if hint != name { @made_up.swap_remove(name) }
       :binder(kind, name, named_sort, named_body)
     }
   }
@@ -195,7 +198,7 @@ fn Namer.pick(edit self, choices: [Text]) -> Text {
   claim not @given.hints.has(result) and not @given.constants.has(result) and not @scope.has(result)
 
   for letter in choices {
-    if is_free(letter, @given, @scope) { return letter }
+    if is_free(letter, @given, @made_up) { return letter }
   }
 
   edit number = @numbers.get_or_insert(choices[0], 0)
@@ -204,7 +207,7 @@ fn Namer.pick(edit self, choices: [Text]) -> Text {
 
     number = number.checked_add(1) else out_of_numbers()
     numbered = "{choices[0]}{number}"
-    if is_free(numbered, @given, @scope) { return numbered }
+    if is_free(numbered, @given, @made_up) { return numbered }
   }
 }
 
@@ -213,6 +216,6 @@ fn Namer.pick(edit self, choices: [Text]) -> Text {
 fn out_of_numbers() -> never { panic("a letter has had every number") }
 
 // A made-up name avoids the hints too, so that it's never the reason why one is dropped.
-fn is_free(name: Text, given: Given, scope: [Text]) -> Bool {
-  not given.hints.has(name) and not given.constants.has(name) and not scope.has(name)
+fn is_free(name: Text, given: Given, made_up: Set<Text>) -> Bool {
+  not made_up.has(name) and not given.hints.has(name) and not given.constants.has(name)
 }

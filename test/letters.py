@@ -1,6 +1,7 @@
 #!/usr/bin/env python3
 """Runs the built program, $PROGRAM, with long letters files and the largest entries they allow."""
 import os
+import string
 import subprocess
 import time
 
@@ -60,3 +61,11 @@ nodes = [f"const {'a' * 50_000_000}", "var 0", "lambda _ 1 1"]
 nodes += [f"add {n} {n}" for n in range(2, 19)] + ["add 19 18", "forall V 0 20"]
 printed = catalog("a huge name behind a variable", archive_of(nodes), ["r : (_ : Ring)", "u : _"])
 assert printed.count("λ u : V, u") == 196_608
+
+# Nearly 200,000 variables find an entry's 345 names all taken, by the innermost of 4,000 binders.
+latin = string.ascii_letters
+names = " ".join([*latin, *(first + second for first in latin for second in latin)][:345])
+nodes = ["const Nat", "var 0", "lambda _ 0 1"] + [f"add {n} {n}" for n in range(2, 19)]
+nodes += ["add 19 18"] + [f"forall {'_' if n < 365 else f'h{n}'} 0 {n}" for n in range(20, 4020)]
+printed = catalog("every name taken", archive_of(nodes), [f"{names} : Nat"])
+assert f" h365 {names} : Nat, (λ a1 : Nat, a1) + (λ a2 : Nat, a2) + " in printed
