@@ -1,7 +1,7 @@
 import random
 import system { FakeLog, FakeStdout }
 import ./legacy { Legacy }
-import ./statements { random_archive }
+import ./statements { random_archive, random_letters }
 import ./syntax
 
 with Log = FakeLog.new(), Stdout, Console = FakeStdout.new()
@@ -52,9 +52,9 @@ test "a long name that's shared many times is left out, and the next theorem is 
   ]
 }
 
-fn entry_of(text: Str) -> Text {
+fn entry_of(text: Str, letters: Str = "") -> Text {
   stored = archive.parse(text)
-  readable_entry(stored, stored.theorems[0], 1000, Conventions())
+  readable_entry(stored, stored.theorems[0], 1000, conventions.parse(letters))
 }
 
 test "a printed statement encodes back, and the old reader sees no change in it" (seed: u64) {
@@ -72,17 +72,39 @@ test "a printed statement encodes back, and the old reader sees no change in it"
   }
 }
 
+// Puts `?` for each name that isn't one of the archive's hints or constants.
+fn without_made_up_names(entry: Str, text: Str) -> Text {
+  given = text.words().list()
+  var spaced: Text = entry
+  for symbol in ["(", ")", ",", "¬", "-"] { spaced = spaced.replace(symbol, " {symbol} ") }
+  spaced.split(' ')
+    .map(word => if syntax.is_name(word) and not given.has(word) { "?" } else { word })
+    .join(" ")
+}
+
+test "a letters file changes only made-up names, and the encoder confirms the line" (seed: u64) {
+  var rng = random.new(seed)
+  for operators in 0..40 {
+    text = random_archive(edit rng, operators)
+    entry = entry_of(text, random_letters(edit rng))
+    expect Checker.open(text).compare(0, entry) == :faithful
+    expect without_made_up_names(entry, text) == without_made_up_names(entry_of(text), text)
+  }
+}
+
 // A line is held whole, on both sides, so its size is what bounds the memory for one theorem.
 test "the limit on symbols bounds a line's size, whichever words are long" (seed: u64) {
   var rng = random.new(seed)
   kind = each("const", "num", "forall", "exists", "lambda")
+  letters = each("", "{"ω".repeat(16)} : _")
   first = if kind == "num" { "2" } else { "x" }
   for operators in 0..40 {
     size = rng.below(3000) + 1
     text = random_archive(edit rng, operators)
     stored = archive.parse(text.replace(" {kind} {first}", " {kind} {first.repeat(size)}"))
     max_symbols = 2 * operators + 1
-    entry = readable_entry(stored, stored.theorems[0], max_symbols, Conventions()) catch _ {
+    chosen = conventions.parse(letters)
+    entry = readable_entry(stored, stored.theorems[0], max_symbols, chosen) catch _ {
       expect size > 100
       continue
     }

@@ -27,6 +27,18 @@ pub fn random_archive(edit rng: random.Rng, operators: Int) -> Text {
   "nameless 1\n{lines.join("")}theorem t {root}\nend\n"
 }
 
+// Returns a letters file for those archives. Its names are theirs too, or as long as they may be.
+pub fn random_letters(edit rng: random.Rng) -> Text {
+  patterns = names + ["_", "2", "_ _", "¬_", "(_ : _)", "(_ : n)", "(_ : (_ : _))"]
+  var text = "", choices = names + ["y", "n2", "ω".repeat(16)]
+  for _ in 0..rng.below(8) {
+    rng.shuffle(edit choices)
+    text.add("{choices[..1 + rng.below(3)].join(" ")} : {patterns[rng.below(patterns.size)]}\n")
+  }
+
+  text
+}
+
 fn add_random_node(
   edit rng: random.Rng,
   operators: Int,
