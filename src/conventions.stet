@@ -1,5 +1,5 @@
 // A letters file, which says what names the group gives to each sort of variable.
-import ./pattern { Malformed, Pattern, matches, symbol_count }
+import ./pattern { Malformed, Pattern, closeness, is_match, matches, symbol_count }
 import ./pattern_index { PatternIndex }
 import ./syntax { is_name }
 import ./term { Term }
@@ -15,6 +15,27 @@ pub type Conventions {
   symbol_counts: List<Int> = [],  // For each entry's pattern.
   index: PatternIndex = PatternIndex(),
 }
+  claim @symbol_counts.size == @entries.size and @index.size == @entries.size
+  claim every position, entry in @entries {
+    @symbol_counts[position] == closeness(entry.pattern) and @index.has(entry.pattern, position)
+  }
+
+pub spec fn Conventions.has_match(self, sort: Term, sorts: [Term]) -> Bool {
+  any entry in @entries { is_match(entry.pattern, sort, sorts) }
+}
+
+// Whether this entry matches the sort, and each other one that does has fewer symbols, or has as
+// many and comes later.
+pub spec fn Conventions.is_closest(self, position: Int, sort: Term, sorts: [Term]) -> Bool {
+  @entries.get(position) is some(chosen)
+    and is_match(chosen.pattern, sort, sorts)
+    and every other, entry in @entries {
+      if is_match(entry.pattern, sort, sorts) {
+        closeness(entry.pattern) <= closeness(chosen.pattern)
+          and (other >= position or closeness(entry.pattern) < closeness(chosen.pattern))
+      }
+    }
+}
 
 // With no entries, every sort has its built-in letters.
 pub fn Conventions.new() -> Conventions { Conventions {} }
@@ -28,8 +49,22 @@ fn Conventions.add(edit self, take entry: Entry) {
 // Returns the position of the closest entry that matches the sort. `sorts` has those of the binders
 // around it, with the innermost last.
 pub fn Conventions.closest(self, sort: Term, sorts: [read Term]) -> Int? {
+  claim (result is not none) == @has_match(sort, sorts)
+  claim if result is some(position) { @is_closest(position, sort, sorts) }
+
   var closest: Int? = none
-  for position in @index.candidates(sort, sorts) {
+  candidates = @index.candidates(sort, sorts)
+  for at, position in candidates {
+    invariant if closest is some(best) {
+      0 <= best < @entries.size and is_match(@entries[best].pattern, sort, sorts)
+    }
+
+    invariant every tried in candidates[..at] {
+      if is_match(@entries[tried].pattern, sort, sorts) {
+        closest is some(best) and not @is_closer(tried, best)
+      }
+    }
+
     if closest is some(rival) and not @is_closer(position, rival) { continue }
     if matches(@entries[position].pattern, sort, sorts) { closest = position }
   }

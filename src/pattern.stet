@@ -11,8 +11,42 @@ pub type Pattern =
   | prefix(Prefix, Pattern)
   | infix(Infix, Pattern, Pattern)
 
-// `sorts` has the sorts of the binders around the term, with the innermost last.
+// What README.md says that a pattern matches. `sorts` has the sorts of the binders around the term,
+// with the innermost last.
+pub spec fn is_match(pattern: Pattern, term: Term, sorts: [Term]) -> Bool {
+  pattern is :anything or match term {
+    :variable(index) => {
+      outside = sorts.size - 1 - index
+      pattern is :variable(sort)
+        and outside >= 0
+        and is_match(sort, sorts[outside], sorts[..outside])
+    }
+    :constant(name) => pattern is :constant(written) and written == name
+    :numeral(digits) => pattern is :numeral(written) and written == digits
+    :prefix(operator, operand) =>
+      pattern is :prefix(written, inner) and written == operator and is_match(inner, operand, sorts)
+    :infix(operator, left, right) => pattern is :infix(written, first, second)
+      and written == operator
+      and is_match(first, left, sorts)
+      and is_match(second, right, sorts)
+    :binder(_, _, _, _) => false
+  }
+}
+
+// What README.md says that a pattern counts.
+pub spec fn closeness(pattern: Pattern) -> Int {
+  match pattern {
+    :anything => 0
+    :variable(sort) => closeness(sort) + 1
+    :constant(_) | :numeral(_) => 1
+    :prefix(_, operand) => closeness(operand) + 1
+    :infix(_, left, right) => closeness(left) + 1 + closeness(right)
+  }
+}
+
 pub fn matches(pattern: Pattern, term: Term, sorts: [read Term]) -> Bool {
+  claim result == is_match(pattern, term, sorts)
+
   match pattern {
     :anything => true
     :variable(sort) => {
@@ -33,6 +67,8 @@ pub fn matches(pattern: Pattern, term: Term, sorts: [read Term]) -> Bool {
 
 // Of the patterns that match a sort, the one with the most symbols is the closest.
 pub fn symbol_count(pattern: Pattern) -> Int {
+  claim result == closeness(pattern)
+
   match pattern {
     :anything => 0
     :constant(_) | :numeral(_) => 1

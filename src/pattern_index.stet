@@ -2,7 +2,9 @@
 //
 // It's a trie, in which a pattern is spelled with each operator before its operands, and a variable
 // before its sort. Its nodes are numbered, and the root is 0.
-import ./pattern { Pattern }
+part proofs/pattern_index
+
+import ./pattern { Pattern, is_match }
 import ./term { Term }
 
 // For each symbol, the child that it leads to from each node that has one.
@@ -14,6 +16,15 @@ pub type PatternIndex {
   last_node: Int = 0,
   ends: Map<Int, List<Int>> = Map(),  // The patterns that end at each node.
 }
+  claim every _, numbers in @ends {
+    every number in numbers { 0 <= number < @size }
+  }
+
+pub spec fn PatternIndex.has(self, pattern: Pattern, number: Int) -> Bool {
+  end_of(@edges, 0, pattern) is some(end)
+    and @ends.get(end) is some(numbers)
+    and numbers.has(number)
+}
 
 const any_symbol = "_"
 const variable_symbol = ":"
@@ -24,21 +35,32 @@ fn word_symbol(word: Str) -> Str { word.first_bytes(200) }
 pub fn PatternIndex.new() -> PatternIndex { PatternIndex {} }
 
 pub fn PatternIndex.add(edit self, pattern: Pattern) {
+  claim @size == old @size + 1 and @has(pattern, old @size)
+  claim every other: Pattern, number: Int {
+    if (old self).has(other, number) { @has(other, number) }
+  }
+
   end = add_path(0, pattern, edit @edges, edit @last_node)
+  proof paths_stay(old @edges, @edges)
   @ends.get_or_insert(end, []).push(@size)
   @size += 1
 }
 
 // Returns the node that spelling the pattern leads to from this one.
 fn add_path(node: Int, pattern: Pattern, edit edges: Edges, edit last_node: Int) -> Int {
+  claim extends(edges, old edges) and end_of(edges, node, pattern) == result
+
   last_node += 1
-  child = edges.get_or_insert(first_symbol(pattern), Map()).get_or_insert(node, last_node)
+  next = edges.get_or_insert(first_symbol(pattern), Map()).get_or_insert(node, last_node)
   match pattern {
-    :anything | :constant(_) | :numeral(_) => child
-    :variable(inner) | :prefix(_, inner) => add_path(child, inner, edit edges, edit last_node)
+    :anything | :constant(_) | :numeral(_) => next
+    :variable(inner) | :prefix(_, inner) => add_path(next, inner, edit edges, edit last_node)
     :infix(_, left, right) => {
-      middle = add_path(child, left, edit edges, edit last_node)
-      add_path(middle, right, edit edges, edit last_node)
+      middle = add_path(next, left, edit edges, edit last_node)
+      spec before = edges
+      end = add_path(middle, right, edit edges, edit last_node)
+      proof paths_stay(before, edges)
+      end
     }
   }
 }
@@ -56,8 +78,20 @@ fn first_symbol(pattern: Pattern) -> Str {
 // Returns the number of every pattern that matches the term, and seldom any other. `sorts` has the
 // sorts of the binders around it, with the innermost last.
 pub fn PatternIndex.candidates(self, term: Term, sorts: [read Term]) -> List<Int> {
+  claim every number in result { 0 <= number < @size }
+  claim every pattern: Pattern, number: Int {
+    if @has(pattern, number) and is_match(pattern, term, sorts) { result.has(number) }
+  }
+
   var numbers = List<Int>()
-  for node in @follow([0], term, sorts) {
+  reached = @follow([0], term, sorts)
+  for at, node in reached {
+    invariant every done in reached[..at] {
+      if @ends.get(done) is some(ending) {
+        every number in ending { numbers.has(number) }
+      }
+    }
+
     if @ends.get(node) is some(ending) { numbers.extend(ending) }
   }
 
@@ -66,6 +100,14 @@ pub fn PatternIndex.candidates(self, term: Term, sorts: [read Term]) -> List<Int
 
 // Returns the nodes that are reached from these by spelling any pattern that matches the term.
 fn PatternIndex.follow(self, nodes: [Int], term: Term, sorts: [read Term]) -> List<Int> {
+  claim every node: Int, pattern: Pattern {
+    if nodes.has(node)
+        and is_match(pattern, term, sorts)
+        and end_of(@edges, node, pattern) is some(end) {
+      result.has(end)
+    }
+  }
+
   if nodes.is_empty() { return [] }
 
   spelled_out: List<Int> = match term {
@@ -88,6 +130,10 @@ fn PatternIndex.follow(self, nodes: [Int], term: Term, sorts: [read Term]) -> Li
 }
 
 fn PatternIndex.children(self, nodes: [Int], symbol: Str) -> List<Int> {
+  claim every node in nodes {
+    if child(@edges, node, symbol) is some(next) { result.has(next) }
+  }
+
   child_of = @edges.get(symbol) else return []
   nodes.filter_map(node => child_of.get(node))
 }
