@@ -6,7 +6,7 @@ import ./grammar {
   Written, has_fewest_parentheses, is_grammatical, lists_no_name_twice, reading, spelling,
 }
 import ./legacy { Checker }
-import ./naming { keeps_hints, means }
+import ./naming { follows_conventions, keeps_hints, means }
 import ./printer
 import ./term { Term, deepest }
 
@@ -14,8 +14,9 @@ import ./term { Term, deepest }
 type Reason = unexpandable(Unexpandable) | hint_dropped | different
 
 // Whether the line is the theorem's name and then its statement, in which no name hides anything,
-// the hints are kept, no list has a name twice, and no parentheses could be saved.
-spec fn is_entry(line: Str, name: Str, statement: Term) -> Bool {
+// the hints are kept, made-up names come from the closest entry, no list has a name twice, and no
+// parentheses could be saved.
+spec fn is_entry(line: Str, name: Str, statement: Term, conventions: Conventions) -> Bool {
   any written: Written {
     line.bytes == name.bytes + ": ".bytes + spelling(written)
       and is_grammatical(written)
@@ -23,6 +24,7 @@ spec fn is_entry(line: Str, name: Str, statement: Term) -> Bool {
       and lists_no_name_twice(written)
       and means(reading(written), [], statement)
       and keeps_hints(reading(written), [], statement)
+      and follows_conventions(reading(written), [], [], statement, statement, conventions)
   }
 }
 
@@ -41,7 +43,7 @@ pub fn print(
   claim before Checker.compare(_, position, line) {
     position == turn()
       and stored.theorems.get(position) is some(theorem)
-      and is_entry(line, theorem.name, stored.statement(theorem))
+      and is_entry(line, theorem.name, stored.statement(theorem), conventions)
       and every problem: Unexpandable {
         not is_true_of(problem, stored.statement(theorem), max_symbols)
       }
@@ -102,7 +104,9 @@ fn readable_entry(
   conventions: Conventions,
 ) -> Text {
   proved require stored.theorems.has(theorem)
-  claim if succeeds { is_entry(result, theorem.name, stored.statement(theorem)) }
+  claim if succeeds {
+    is_entry(result, theorem.name, stored.statement(theorem), conventions)
+  }
 
   // No theorem can stop the program, and so lose the rest of the catalog.
   claim terminates

@@ -59,6 +59,17 @@ fn read_text(file: cli.FileOrDash) -> Text {
 }
 
 fn read_conventions(letters: cli.FileOrDash?) -> Conventions {
+  claim if succeeds {
+    match letters {
+      none => result.entries.is_empty()
+      some(named) => any read_text(from) returned contents {
+        from == named and any conventions.parse(text) returned parsed {
+          text == contents and identical(parsed, result)
+        }
+      }
+    }
+  }
+
   file = letters else return Conventions()
   text = read_text(file)
   conventions.parse(text) catch e { fail bad_line(file, e.line, e.message) }
@@ -77,6 +88,13 @@ fn print_catalog(file: cli.FileOrDash, settings: Settings) -> u8 {
       and stored.is_read_from(contents.lines())
       and Checker.open(contents) returned _
       and max_symbols == settings.max_symbols
+  }
+
+  // Its letters are those of the file that was asked for.
+  claim before catalog.print(_, _, _, used) {
+    last read_conventions(from) returned found
+      and from == settings.letters
+      and identical(found, used)
   }
 
   if file.path() is none and settings.letters is some(letters) and letters.path() is none {

@@ -76,11 +76,66 @@ spec fn has_hint(term: Term, name: Text) -> Bool {
   }
 }
 
+// Whether the name is one of the statement's hints or constants.
+pub spec fn is_given(name: Text, statement: Term) -> Bool {
+  has_hint(statement, name) or has_constant(statement, name)
+}
+
+spec fn is_unused(name: Text, scope: [Text], statement: Term) -> Bool {
+  not is_given(name, statement) and not scope.has(name)
+}
+
+// Whether each made-up name comes from the closest entry, wherever any entry matches its sort.
+// `term` is a part of `statement`, and `sorts` has the sorts of the scope's variables.
+pub spec fn follows_conventions(
+  named: Named,
+  scope: [Text],
+  sorts: [Term],
+  term: Term,
+  statement: Term,
+  conventions: Conventions,
+) -> Bool {
+  match term {
+    :variable(_) | :constant(_) | :numeral(_) => true
+    :prefix(_, operand) => named is :prefix(_, named_operand)
+      and follows_conventions(named_operand, scope, sorts, operand, statement, conventions)
+    :infix(_, left, right) => named is :infix(_, named_left, named_right)
+      and follows_conventions(named_left, scope, sorts, left, statement, conventions)
+      and follows_conventions(named_right, scope, sorts, right, statement, conventions)
+    :binder(_, hint, sort, body) => named is :binder(_, name, named_sort, named_body)
+      and (hint == name
+        or not conventions.has_match(sort, sorts)
+        or any position, entry in conventions.entries {
+          conventions.is_closest(position, sort, sorts)
+            and is_picked(name, entry.names, scope, statement)
+        })
+      and follows_conventions(named_sort, scope, sorts, sort, statement, conventions)
+      and follows_conventions(
+        named_body,
+        scope + [name],
+        sorts + [sort],
+        body,
+        statement,
+        conventions,
+      )
+  }
+}
+
+// Whether the name is the first unused choice, or if there's none, the first choice with a number.
+spec fn is_picked(name: Text, choices: [Text], scope: [Text], statement: Term) -> Bool {
+  match choices.find_where(choice => is_unused(choice, scope, statement)) {
+    some(first) => name == choices[first]
+    none => choices is [first, ..]
+      and any number: Int { name.bytes == first.bytes + signed_decimal(number) }
+  }
+}
+
 // The names that come with a statement.
 data Given { constants: Set<Text> = Set(), hints: Set<Text> = Set() }
 
 // A walk through one statement.
 data Namer {
+  statement: ProofOnly<Term>,
   outline: Outline,
   given: Given,
   conventions: read Conventions,
@@ -99,6 +154,9 @@ pub fn choose_names(statement: Term, conventions: Conventions) -> Named {
   // The author's hint is kept whenever it causes no clash.
   claim keeps_hints(result, [], statement)
 
+  // Where any entry matches a variable's sort, a name that's made up for it comes from the closest.
+  claim follows_conventions(result, [], [], statement, statement, conventions)
+
   // There's always an answer.
   claim terminates
   claim never panics except [out_of_numbers, "deep recursion"]
@@ -106,7 +164,13 @@ pub fn choose_names(statement: Term, conventions: Conventions) -> Named {
   var given = Given {}
   given.collect(statement)
   proof nothing_hidden_at_first(statement, 0)
-  var namer = Namer { outline: Outline(statement), given, conventions }
+  var namer = Namer {
+    statement: proof_only(statement),
+    outline: Outline(statement),
+    given,
+    conventions,
+  }
+
   root = namer.outline.root()
   namer.name_term(statement, root)
 }
@@ -141,8 +205,10 @@ fn Namer.name_term(edit self, term: Term, at: Int) -> Named {
   from term
   proved require is_closed(term, @scope.size) and @outline.has_at(at, term, @scope.size)
   proved require is_collected(term, @given) and is_visible(term, @scope, 0)
-  claim @scope == old @scope
+  proved require @knows_used_names() and @sorts.size == @scope.size
+  claim @scope == old @scope and @sorts == old @sorts and @knows_used_names()
   claim means(result, old @scope, term) and keeps_hints(result, old @scope, term)
+  claim follows_conventions(result, old @scope, old @sorts, term, @statement, @conventions)
 
   match term {
     :variable(index) => :name(@scope[@scope.size - 1 - index])
@@ -185,6 +251,15 @@ fn meaning(name: Text, scope: [Text]) -> Need {
 }
 
 fn Namer.make_up_name(edit self, sort: Term) -> Text {
+  proved require @knows_used_names()
+  claim is_unused(result, @scope, @statement)
+  claim if @conventions.has_match(sort, @sorts) {
+    any position, entry in @conventions.entries {
+      @conventions.is_closest(position, sort, @sorts)
+        and is_picked(result, entry.names, @scope, @statement)
+    }
+  }
+
   conventions = @conventions
   if conventions.closest(sort, @sorts) is some(entry) {
     @pick(conventions.entries[entry].names)
@@ -195,7 +270,8 @@ fn Namer.make_up_name(edit self, sort: Term) -> Text {
 
 // Returns the first choice that's free, or else the first with a number.
 fn Namer.pick(edit self, choices: [Text]) -> Text {
-  claim not @given.hints.has(result) and not @given.constants.has(result) and not @scope.has(result)
+  proved require @knows_used_names() and not choices.is_empty()
+  claim is_unused(result, @scope, @statement) and is_picked(result, choices, @scope, @statement)
 
   for letter in choices {
     if is_free(letter, @given, @made_up) { return letter }

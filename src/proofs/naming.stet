@@ -19,6 +19,14 @@ spec fn is_collected(term: Term, given: Given) -> Bool {
   }
 }
 
+spec fn Namer.knows_used_names(self) -> Bool {
+  every name: Text {
+    @given.constants.has(name) == has_constant(@statement, name)
+      and @given.hints.has(name) == has_hint(@statement, name)
+      and @made_up.has(name) == (@scope.has(name) and not is_given(name, @statement))
+  }
+}
+
 spec fn hides(name: Text, term: Term, scope: [Text], depth: Int) -> Bool {
   match term {
     :variable(index) =>
