@@ -6,8 +6,9 @@ import ./grammar {
   Written, has_fewest_parentheses, is_grammatical, lists_no_name_twice, reading, spelling,
 }
 import ./legacy { Checker }
-import ./naming { follows_conventions, keeps_hints, means }
+import ./naming { Named, follows_conventions, keeps_hints, makes_up_unused_names, means }
 import ./printer
+import ./renaming { differ_only_in_made_up_names, namings_print_alike }
 import ./term { Term, deepest }
 
 // Why a theorem is left out. The last two are the encoder's verdicts on its line.
@@ -19,12 +20,47 @@ type Reason = unexpandable(Unexpandable) | hint_dropped | different
 spec fn is_entry(line: Str, name: Str, statement: Term, conventions: Conventions) -> Bool {
   any written: Written {
     line.bytes == name.bytes + ": ".bytes + spelling(written)
+      and written == printer.printed_form(reading(written))
       and is_grammatical(written)
       and has_fewest_parentheses(written)
       and lists_no_name_twice(written)
       and means(reading(written), [], statement)
       and keeps_hints(reading(written), [], statement)
+      and makes_up_unused_names(reading(written), [], statement, statement)
       and follows_conventions(reading(written), [], [], statement, statement, conventions)
+  }
+}
+
+// A letters file changes nothing in a theorem's line but the made-up names.
+pub proof fn letters_change_only_made_up_names(
+  name: Str,
+  statement: Term,
+  line: Str,
+  conventions: Conventions,
+  other_line: Str,
+  other_conventions: Conventions,
+) {
+  require is_entry(line, name, statement, conventions)
+  require is_entry(other_line, name, statement, other_conventions)
+  claim any one: Written, other: Written {
+    line.bytes == name.bytes + ": ".bytes + spelling(one)
+      and other_line.bytes == name.bytes + ": ".bytes + spelling(other)
+      and differ_only_in_made_up_names(one, other, statement)
+  }
+
+  prove every one: Named, other: Named {
+    if means(one, [], statement)
+        and makes_up_unused_names(one, [], statement, statement)
+        and means(other, [], statement)
+        and makes_up_unused_names(other, [], statement, statement) {
+      differ_only_in_made_up_names(
+        printer.printed_form(one),
+        printer.printed_form(other),
+        statement,
+      )
+    }
+  } by {
+    namings_print_alike(one, other, statement)
   }
 }
 

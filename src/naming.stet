@@ -85,8 +85,34 @@ spec fn is_unused(name: Text, scope: [Text], statement: Term) -> Bool {
   not is_given(name, statement) and not scope.has(name)
 }
 
+// Whether a binder has its hint just when that hides nothing, and otherwise has an unused name.
+// `term` is a part of `statement`.
+pub spec fn makes_up_unused_names(
+  named: Named,
+  scope: [Text],
+  term: Term,
+  statement: Term,
+) -> Bool {
+  match term {
+    :variable(_) | :constant(_) | :numeral(_) => true
+    :prefix(_, operand) => named is :prefix(_, named_operand)
+      and makes_up_unused_names(named_operand, scope, operand, statement)
+    :infix(_, left, right) => named is :infix(_, named_left, named_right)
+      and makes_up_unused_names(named_left, scope, left, statement)
+      and makes_up_unused_names(named_right, scope, right, statement)
+    :binder(_, hint, sort, body) => named is :binder(_, name, named_sort, named_body)
+      and (if hint is some(wanted) and not hides(wanted, body, scope, 1) {
+        name == wanted
+      } else {
+        is_unused(name, scope, statement)
+      })
+      and makes_up_unused_names(named_sort, scope, sort, statement)
+      and makes_up_unused_names(named_body, scope + [name], body, statement)
+  }
+}
+
 // Whether each made-up name comes from the closest entry, wherever any entry matches its sort.
-// `term` is a part of `statement`, and `sorts` has the sorts of the scope's variables.
+// `sorts` has the sorts of the scope's variables.
 pub spec fn follows_conventions(
   named: Named,
   scope: [Text],
@@ -153,6 +179,7 @@ pub fn choose_names(statement: Term, conventions: Conventions) -> Named {
 
   // The author's hint is kept whenever it causes no clash.
   claim keeps_hints(result, [], statement)
+  claim makes_up_unused_names(result, [], statement, statement)
 
   // Where any entry matches a variable's sort, a name that's made up for it comes from the closest.
   claim follows_conventions(result, [], [], statement, statement, conventions)
@@ -208,6 +235,7 @@ fn Namer.name_term(edit self, term: Term, at: Int) -> Named {
   proved require @knows_used_names() and @sorts.size == @scope.size
   claim @scope == old @scope and @sorts == old @sorts and @knows_used_names()
   claim means(result, old @scope, term) and keeps_hints(result, old @scope, term)
+  claim makes_up_unused_names(result, old @scope, term, @statement)
   claim follows_conventions(result, old @scope, old @sorts, term, @statement, @conventions)
 
   match term {

@@ -10,18 +10,19 @@ import ./syntax { Binder, Infix, Prefix }
 
 // Where an expression stands. It needs a level of at least `lowest`, and the operator that comes
 // after it has the level `next`. That's none if a bracket, a comma or the end comes first.
-data Place { lowest: Int, next: Int? }
+pub data Place { lowest: Int, next: Int? }
 
 const alone = Place { lowest: 0, next: none }
+
+pub spec fn printed_form(statement: Named) -> Written { bracketed(listed(statement, []), alone) }
 
 pub fn print(statement: Named) -> Text {
   // The text says just the statement, with its names, and with no parentheses that it could save.
   // None of its lists has a name twice.
-  claim any written: Written {
-    result.bytes == spelling(written)
-      and is_best_form(written, statement)
-      and lists_no_name_twice(written)
-  }
+  spec written = printed_form(statement)
+  claim result.bytes == spelling(written)
+    and is_best_form(written, statement)
+    and lists_no_name_twice(written)
 
   var text = ""
   proof printed_form_is_best(statement)

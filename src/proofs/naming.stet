@@ -27,7 +27,7 @@ spec fn Namer.knows_used_names(self) -> Bool {
   }
 }
 
-spec fn hides(name: Text, term: Term, scope: [Text], depth: Int) -> Bool {
+pub spec fn hides(name: Text, term: Term, scope: [Text], depth: Int) -> Bool {
   match term {
     :variable(index) =>
       0 <= index - depth < scope.size and scope[scope.size - 1 - (index - depth)] == name

@@ -4,7 +4,7 @@ part of printer
 
 // The statement with its variables listed as the printer does, and no parentheses yet. If it's a
 // binder, `earlier` has the names that come before its own in its list.
-spec fn listed(named: Named, earlier: [Text]) -> Written {
+pub spec fn listed(named: Named, earlier: [Text]) -> Written {
   match named {
     :name(word) => :name(word)
     :numeral(digits) => :numeral(digits)
@@ -20,7 +20,7 @@ spec fn listed(named: Named, earlier: [Text]) -> Written {
   }
 }
 
-spec fn joins_next(binder: Named, earlier: [Text]) -> Bool {
+pub spec fn joins_next(binder: Named, earlier: [Text]) -> Bool {
   binder is :binder(kind, name, sort, body)
     and body is :binder(next_kind, next_name, next_sort, _)
     and next_kind == kind
@@ -31,7 +31,7 @@ spec fn joins_next(binder: Named, earlier: [Text]) -> Bool {
 }
 
 // The `earlier` of a binder's body.
-spec fn before_next(binder: Named, earlier: [Text]) -> [Text] {
+pub spec fn before_next(binder: Named, earlier: [Text]) -> [Text] {
   if binder is :binder(_, name, _, _) and joins_next(binder, earlier) {
     earlier + [name]
   } else {
@@ -39,7 +39,7 @@ spec fn before_next(binder: Named, earlier: [Text]) -> [Text] {
   }
 }
 
-spec fn can_share(sort: Named, variable: Str) -> Bool {
+pub spec fn can_share(sort: Named, variable: Str) -> Bool {
   match sort {
     :name(name) => name != variable
     :numeral(_) => true
@@ -50,7 +50,7 @@ spec fn can_share(sort: Named, variable: Str) -> Bool {
 }
 
 // Puts the printer's parentheses into a statement that has none.
-spec fn bracketed(plain: Written, place: Place) -> Written {
+pub spec fn bracketed(plain: Written, place: Place) -> Written {
   is_enclosed = is_misplaced(plain, place)
   next = if is_enclosed { none } else { place.next }
   inside: Written = match plain {
