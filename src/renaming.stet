@@ -3,7 +3,7 @@ part proofs/renaming
 
 import ./grammar { Written }
 import ./naming { Named, hides, is_given, makes_up_unused_names, means }
-import ./printer { Place, before_next, bracketed, can_share, joins_next, listed, printed_form }
+import ./printer { Place, bracketed, can_share, joins_next, listed, printed_form }
 import ./term { Term }
 
 // Whether two forms have the same symbols, lists and parentheses, and the same name wherever either

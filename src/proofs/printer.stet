@@ -31,7 +31,7 @@ pub spec fn joins_next(binder: Named, earlier: [Text]) -> Bool {
 }
 
 // The `earlier` of a binder's body.
-pub spec fn before_next(binder: Named, earlier: [Text]) -> [Text] {
+spec fn before_next(binder: Named, earlier: [Text]) -> [Text] {
   if binder is :binder(_, name, _, _) and joins_next(binder, earlier) {
     earlier + [name]
   } else {

@@ -141,8 +141,6 @@ proof fn lists_agree(
     (:binder(_, x, a_sort, a_body), :binder(_, y, b_sort, b_body)) => {
       joining_agrees(a, a_scope, b, b_scope, start, statement)
       next_start = if joins_next(a, a_scope[start..]) { start } else { size + 1 }
-      prove before_next(a, a_scope[start..]) == (a_scope + [x])[next_start..]
-      prove before_next(b, b_scope[start..]) == (b_scope + [y])[next_start..]
       lists_agree(a_sort, a_scope, b_sort, b_scope, size, statement)
       lists_agree(a_body, a_scope + [x], b_body, b_scope + [y], next_start, statement)
     }
@@ -161,13 +159,9 @@ proof fn joining_agrees(
   require is_renaming(a, a_scope, b, b_scope, statement) and 0 <= start <= a_scope.size
   claim joins_next(a, a_scope[start..]) == joins_next(b, b_scope[start..])
 
-  if a is :binder(_, x, a_sort, :binder(_, next_x, a_next, a_rest))
-      and b is :binder(_, y, b_sort, :binder(_, next_y, b_next, b_rest)) {
+  if a is :binder(_, x, a_sort, :binder(_, _, a_next, _))
+      and b is :binder(_, y, b_sort, :binder(_, _, b_next, _)) {
     sharing_agrees(a_sort, x, a_next, a_scope, b_sort, y, b_next, b_scope, statement)
-    prove is_renaming(a_rest, a_scope + [x] + [next_x], b_rest, b_scope + [y] + [next_y], statement)
-    prove are_in_step(a_scope + [x] + [next_x], b_scope + [y] + [next_y], statement)
-    prove (next_x == x) == (next_y == y)
-    prove every i in 0..a_scope.size { (a_scope[i] == next_x) == (b_scope[i] == next_y) }
   }
 }
 
