@@ -117,6 +117,11 @@ every kind of file, blank lines and lines that begin with `#` are skipped.
 - A variable's name in the line is its hint in the archive, unless the binder's body couldn't be
   written at all under that name, given the names outside it. A made-up name is never one that a
   binder in its body has as its hint.
+- Where any entry of the letters file matches a variable's sort, a name that's made up for it is the
+  closest entry's first free name, or if none is free, that entry's first name with a number.
+  Reading the entries from the file's text is only tested.
+- A theorem's lines under any two letters files, or under one and none, differ only in made-up
+  names. They have the same hints, lists and parentheses.
 - The line follows the grammar in src/grammar.stet, and no other way of putting parentheses around
   the same symbols has fewer. That takes as given which variables are listed together.
 - No list of variables in the line has a name twice.
@@ -124,13 +129,13 @@ every kind of file, blank lines and lines that begin with `#` are skipped.
   were printed. No line is printed unless the encoder's check passed.
 - A theorem is left out just when it has a variable with no binder, is too deep, has too many
   symbols or bytes, or fails that check. The report is for that theorem, and its reason is true of
-  it.
+  it. Of those reasons, only the check could depend on a letters file.
 - Expanding, naming and printing always end, and never panic, so one theorem can't lose the rest.
   That doesn't cover running out of stack or memory, a letter's number passing 2^63, or a crash on
   the Rust side.
 
-**Proved** for both commands: no text with a stray CR is ever read as theorems. The search for one
-gives the line of the first, and finds nothing in a file that has none.
+**Proved** for both commands: no text with a stray CR is ever read as theorems or as entries. The
+search for one gives the line of the first, and finds nothing in a file that has none.
 
 **Checked on every run,** by the Rust side, from its own reading of the archive: each printed line
 encodes back to its theorem's name and structure, and each variable has its hint, unless its body
@@ -138,15 +143,24 @@ needs a constant of that name or an outer variable that kept the same hint. It's
 proof, that shows that a line can be read in only one way.
 
 **Only tested:**
-- The Rust code, including `encode`, and that its check accepts every line that it should.
+- The Rust code, including `encode`, and that its check accepts every line that it should,
+  with or without a letters file.
 - That the table above is the one in use. The tests read it from this file, and compare it with the
   table that the printer and its proof share, and separately with how the encoder groups every pair
   of operators. Random statements show that src/grammar.stet allows just what the encoder does.
-- Which archives are accepted or refused, which fault is reported and in what words, parsing the
-  options, and opening the file that they name.
-- The choice of letters, and that variables are listed together wherever they should be.
+- Which archives and letters files are accepted or refused, which fault is reported and in what
+  words, parsing the options, and opening the files that they name.
+- That a pattern is read as it's written. Its operators are compared with how the encoder groups
+  them.
+- The built-in letters, which number a name gets, and that variables are listed together wherever
+  they should be.
 - That 4,096 levels fit on the stack, and that the limits keep a line to 150 bytes for each symbol
   that's allowed.
 
 100,000 short theorems take about 2 seconds, and a statement of a million symbols usually under
 one. The slowest one tried, 128 lists of 3,900 variables with long hints, takes 4 seconds.
+
+A letters file of 1,000 entries makes 100,000 short theorems about a fifth slower, since only the
+entries that resemble a sort are tried. The slowest files tried were built to defeat that. With 256
+entries that all match every sort, those theorems take three times as long. A statement whose
+200,000 variables each match a pattern of 990 symbols takes 5 seconds.
