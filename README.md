@@ -145,9 +145,10 @@ proof, that shows that a line can be read in only one way.
 **Only tested:**
 - The Rust code, including `encode`, and that its check accepts every line that it should,
   with or without a letters file.
-- That the table above is the one in use. The tests read it from this file, and compare it with the
-  table that the printer and its proof share, and separately with how the encoder groups every pair
-  of operators. Random statements show that src/grammar.stet allows just what the encoder does.
+- That the table of operators above is the one in use. The tests read it from this file, and compare
+  it with the table that the printer and its proof share, and separately with how the encoder groups
+  every pair of operators. Random statements show that src/grammar.stet allows just what the encoder
+  does.
 - Which archives and letters files are accepted or refused, which fault is reported and in what
   words, parsing the options, and opening the files that they name.
 - That a pattern is read as it's written. Its operators are compared with how the encoder groups
