@@ -18,8 +18,8 @@ The old reader printed the first of those as `∀ _0 : Nat, (∀ _1 : Nat, ((_0 
 In this archive, the hints would give `∀ x, ∃ x, x < x` and `∃ e, e < e`:
 
     $ tmp/main catalog demo/clashes.archive
-    unbounded: ∀ x : Real, ∃ y : Real, x < y
-    above_e: ∃ x : Real, e < x
+    unbounded: ∀ x : Real, ∃ x' : Real, x < x'
+    above_e: ∃ e' : Real, e < e'
 
 `catalog` exits with 1 if it left a theorem out, and says why on standard error. That happens when a
 variable has no binder, or a statement is over 4,096 levels deep, or expands to over a million

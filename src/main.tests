@@ -122,7 +122,7 @@ test "a theorem that can't be printed is reported, and the rest are printed" wit
   with_tool(() => {
     expect run_command("catalog -", input: mixed) == CommandResult {
       exit_code: 1,
-      stdout: "unbounded: ∀ n : Nat, ∃ m : Nat, n < m\nsmall: Nat = Nat\n",
+      stdout: "unbounded: ∀ n : Nat, ∃ n' : Nat, n < n'\nsmall: Nat = Nat\n",
       stderr: loose_report,
     }
 
@@ -173,14 +173,18 @@ test "encode accepts a list that has a name twice" with scenarios {
   })
 }
 
-// Returns the catalog of these statements. A variable that's written as `x_2` has the hint `x`.
+// Returns the catalog of these statements, under a letters file that has these entries.
 fn lettered(entries: Str, source: [Str]) -> List<Text> {
   write_file("letters", entries)
-  write_file(
-    "archive",
-    run_command("encode -", input: source.join("\n")).stdout.replace("_2 ", " "),
-  )
-  printed = run_command("catalog archive --letters letters")
+  catalog_of(source, "--letters letters")
+}
+
+// A variable that's written as `x_2` has the hint `x`, and so on up to `x_6`.
+fn catalog_of(source: [Str], options: Str = "") -> List<Text> {
+  var stored = run_command("encode -", input: source.join("\n")).stdout
+  for number in 2..=6 { stored = stored.replace("_{number} ", " ") }
+  write_file("archive", stored)
+  printed = run_command("catalog archive {options}")
   expect printed.exit_code == 0 and printed.stderr == ""
   printed.stdout.lines().map(line => "{line}")
 }
@@ -282,7 +286,82 @@ test "an entry's names give way to constants and hints" with scenarios {
         "variable_sort: ∀ G : Type, ∀ x : G, x = x",
         "taken: ∀ b e1 a : G, b * e = e1 * a",
         "one_count: ∀ n n1 : Card, ∀ m k n2 : Nat, F n n1 m k n2",
-        "clash: ∀ g : G, ∃ e : G, g ≠ e",
+        "clash: ∀ g : G, ∃ g' : G, g ≠ g'",
+      ]
+  })
+}
+
+test "a hint that clashes gets a prime, or up to three" with scenarios {
+  with_tool(() => {
+    expect catalog_of([
+      "unbounded: ∀ x : Real, ∃ x_2 : Real, x < x_2",
+      "smaller: ∀ ε : Real, ε > 0 → ∃ ε_2 : Real, ε_2 < ε",
+      "above_e: ∃ e_2 : Real, e < e_2",
+      "four: ∀ i i_2 i_3 i_4 : Nat, F i i_2 i_3 i_4",
+      "six: ∀ i i_2 i_3 i_4 i_5 i_6 : Nat, F i i_2 i_3 i_4 i_5 i_6",
+    ])
+      == [
+        "unbounded: ∀ x : Real, ∃ x' : Real, x < x'",
+        "smaller: ∀ ε : Real, ε > 0 → ∃ ε' : Real, ε' < ε",
+        "above_e: ∃ e' : Real, e < e'",
+        "four: ∀ i i' i'' i''' : Nat, F i i' i'' i'''",
+        "six: ∀ i i' i'' i''' n m : Nat, F i i' i'' i''' n m",
+      ]
+  })
+}
+
+test "a hint that ends in primes is like any other" with scenarios {
+  with_tool(() => {
+    expect catalog_of([
+      "primed: ∀ a' a'_2 : G, a' ≠ a'_2",
+      "long: ∀ hyp''' hyp'''_2 : G, hyp''' ≠ hyp'''_2",
+      "outer: ∀ x' : Real, P x' → ∀ x x_2 : Real, x < x_2",
+    ])
+      == [
+        "primed: ∀ a' a'' : G, a' ≠ a''",
+        "long: ∀ hyp''' hyp'''' : G, hyp''' ≠ hyp''''",
+        "outer: ∀ x' : Real, P x' → ∀ x x'' : Real, x < x''",
+      ]
+  })
+}
+
+test "binders that don't enclose one another may get the same primed name" with scenarios {
+  with_tool(() => {
+    expect catalog_of([
+      "beside: ∀ n : Nat, (∃ n_2 : Nat, n < n_2) ∧ ∃ n_2 : Int, n_2 < n",
+      "in_sort: ∀ x : S, ∀ x_2 : Sub (λ x_2 : S, R x x_2), Q x x_2",
+      "no_clash: ∀ x : S, P x → ∀ x : S, Q x",
+    ])
+      == [
+        "beside: ∀ n : Nat, (∃ n' : Nat, n < n') ∧ ∃ n' : Int, n' < n",
+        "in_sort: ∀ x : S, ∀ x' : Sub (λ x' : S, R x x'), Q x x'",
+        "no_clash: ∀ x : S, P x → ∀ x : S, Q x",
+      ]
+  })
+}
+
+test "a primed hint uses up no letter and no number" with scenarios {
+  with_tool(() => {
+    expect catalog_of([
+      "letters: ∀ x x_2 _a _b _c : Real, F x x_2 _a _b _c",
+      "numbers: ∀ g g_2 _a : Group, F g g_2 _a",
+    ]) == ["letters: ∀ x x' y z x1 : Real, F x x' y z x1", "numbers: ∀ g g' g1 : Group, F g g' g1"]
+  })
+}
+
+test "a primed hint comes ahead of a letters file's entries" with scenarios {
+  with_tool(() => {
+    expect lettered("a b c : G\nn n' : Nat\n", [
+      "ahead: ∀ g g_2 _a : G, F g g_2 _a",
+      "run_out: ∀ g g_2 g_3 g_4 g_5 : G, F g g_2 g_3 g_4 g_5",
+      "entry_first: ∀ _a n n_2 : Nat, F _a n n_2",
+      "prime_first: ∀ n n_2 _a : Nat, F n n_2 _a",
+    ])
+      == [
+        "ahead: ∀ g g' a : G, F g g' a",
+        "run_out: ∀ g g' g'' g''' a : G, F g g' g'' g''' a",
+        "entry_first: ∀ n' n n'' : Nat, F n' n n''",
+        "prime_first: ∀ n n' n1 : Nat, F n n' n1",
       ]
   })
 }
@@ -368,7 +447,7 @@ test "the demos print what README.md shows" with scenarios {
 
     write_file("clashes", clashes)
     expect run_command("catalog clashes").stdout
-      == "unbounded: ∀ x : Real, ∃ y : Real, x < y\nabove_e: ∃ x : Real, e < x\n"
+      == "unbounded: ∀ x : Real, ∃ x' : Real, x < x'\nabove_e: ∃ e' : Real, e < e'\n"
 
     write_file("algebra", algebra)
     write_file("house", house)

@@ -6,6 +6,7 @@ part proofs/naming
 import ./conventions { Conventions }
 import ./letters
 import ./outline { Need, Outline, needs }
+import ./primes { primed }
 import ./syntax { Binder, Infix, Prefix }
 import ./term { Term, deepest, is_closed, level_count }
 
@@ -254,6 +255,8 @@ fn Namer.name_term(edit self, term: Term, at: Int) -> Named {
       name: Text = if hint is some(wanted)
           and not @outline.has_need(at - 1, meaning(wanted, @scope)) {
         wanted
+      } else if hint is some(wanted) and @free_primed(wanted) is some(free) {
+        free
       } else {
         @make_up_name(sort)
       }
@@ -276,6 +279,14 @@ fn Namer.name_term(edit self, term: Term, at: Int) -> Named {
 // Returns what a name stands for in this scope, which is what a new binder with it would hide.
 fn meaning(name: Text, scope: [Text]) -> Need {
   if scope.find_last(name) is some(outer) { :variable(outer) } else { :constant(name) }
+}
+
+fn Namer.free_primed(self, hint: Text) -> Text? {
+  for name in primed(hint) {
+    if is_free(name, @given, @made_up) { return name }
+  }
+
+  none
 }
 
 fn Namer.make_up_name(edit self, sort: Term) -> Text {

@@ -39,14 +39,31 @@ test "a hint is kept if what it hides isn't needed in its scope" {
 }
 
 test "a hint gives way to a variable or a constant that's needed" {
-  expect names("∀ x : Real, ∃ x_2 : Real, x < x_2") == "x y"
-  expect names("∀ e_2 : Real, e_2 < e") == "x"
-  expect names("∀ x : Real, ∀ x_2 : Real, ∀ k : Fin x, 0") == "x y k"
-  expect names("∀ Nat_2 : Type, ∀ n : Nat, 0") == "α n"
+  expect names("∀ x : Real, ∃ x_2 : Real, x < x_2") == "x x'"
+  expect names("∀ e_2 : Real, e_2 < e") == "e'"
+  expect names("∀ x : Real, ∀ x_2 : Real, ∀ k : Fin x, 0") == "x x' k"
+  expect names("∀ Nat_2 : Type, ∀ n : Nat, 0") == "Nat' n"
 }
 
 test "a hint that gave way leaves its name to an inner one" {
-  expect names("∀ e_2 : Real, P e ∧ ∀ e_3 : Real, e_2 < e_3") == "x e"
+  expect names("∀ e_2 : Real, P e ∧ ∀ e_3 : Real, e_2 < e_3") == "e' e"
+}
+
+test "a primed name doesn't hide a constant that's needed" {
+  expect names("∀ e_2 : Real, F e e' e_2") == "e''"
+  expect names("∀ e_2 : Real, F e e'' e_2") == "e'"
+  expect names("∀ e_2 : Real, F e e' e'' e''' e_2") == "x"
+  expect names("∀ e_2 : Real, ∀ a : Fin e', e") == "e'' a"
+}
+
+test "a primed name doesn't cost an inner binder its hint" {
+  expect names("∀ x x_2 x' : S, F x x_2 x'") == "x x'' x'"
+  expect names("∀ x x_2 x' x'' x''' : S, F x x_2") == "x s x' x'' x'''"
+  expect names("∀ x x_2 : S, ∀ a : ∃ x' : S, x_2, x") == "x x'' a x'"
+}
+
+test "an enclosing binder's name is skipped, even if it isn't needed" {
+  expect names("∀ x' x x_2 : S, x") == "x' x x''"
 }
 
 test "an entry beats the built-in letters, which apply if none matches" {
@@ -54,8 +71,9 @@ test "an entry beats the built-in letters, which apply if none matches" {
   expect names("∀ _a : Nat, ∀ _b : Real, 0", "t : _") == "t t1"
 }
 
-test "an entry names a variable whose hint clashes, and not one whose hint is kept" {
-  expect names("∀ g : G, ∃ g_2 : G, g ≠ g_2", "a : G") == "g a"
+test "an entry names a variable whose primes have run out, and no other that has a hint" {
+  expect names("∀ g : G, ∃ g_2 : G, g ≠ g_2", "a : G") == "g g'"
+  expect names("∀ g g_2 g_2 g_2 g_2 : G, g", "a : G") == "g g' g'' g''' a"
 }
 
 test "if none of the closest entry's names is free, its first gets a number" {
