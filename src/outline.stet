@@ -2,15 +2,22 @@
 //
 // The symbols are numbered so that each comes right after its operands. A part is then a run of
 // positions, and is known by its last one.
+//
+// A binder's *rivals* are those of its primed names that an inner binder has as its hint, and would
+// have to give up if the outer one took the name, because its body needs the outer variable.
 part proofs/outline
 
-import ./term { Term, deepest, level_count }
+import ./primes { NameStack, primed }
+import ./term { Term, deepest, is_closed, level_count }
 
 // A variable is known by how many binders are around its own.
 pub type Need = constant(Text) | variable(Int)
 
 // `start` is the first position of the part that this symbol ends.
-data Symbol { need: Need?, start: Size }
+data Symbol { need: Need?, start: Size, rivals: List<Text> }
+
+// The binders around a term, and the rivals that each has been found to have so far.
+data OpenBinders { hints: NameStack = NameStack(), rivals: List<List<Text>> = [] }
 
 pub type Outline { symbols: List<Symbol>, positions: Map<Need, List<Int>> }
   claim is_index(@positions, @symbols)
@@ -33,11 +40,12 @@ pub spec fn Outline.has_at(self, at: Int, term: Term, binders: Int) -> Bool {
 }
 
 pub fn Outline.new(statement: Term) -> Outline {
-  proved require level_count(statement) <= deepest
+  proved require is_closed(statement, 0) and level_count(statement) <= deepest
   claim result.has_at(result.root(), statement, 0)
 
   var symbols = List<Symbol>(), positions = Map<Need, List<Int>>()
-  add_symbols(statement, 0, edit symbols)
+  var open = OpenBinders {}
+  add_symbols(statement, 0, edit open, edit symbols)
   for at, symbol in symbols {
     invariant is_index(positions, symbols[..at])
 
@@ -47,38 +55,57 @@ pub fn Outline.new(statement: Term) -> Outline {
   Outline { symbols, positions }
 }
 
-fn add_symbols(term: Term, binders: Size, edit symbols: List<Symbol>) {
+fn add_symbols(term: Term, binders: Size, edit open: OpenBinders, edit symbols: List<Symbol>) {
   proved require binders + level_count(term) <= deepest
   claim extends(symbols, old symbols)
   claim is_at(symbols, symbols.size - 1, term, binders)
   claim start_of(symbols, symbols.size - 1) == (old symbols).size
 
   start = symbols.size
-  var need: Need? = none
+  var need: Need? = none, rivals = List<Text>()
   match term {
-    :variable(index) => need = :variable(binders - 1 - index)
+    :variable(index) => {
+      need = :variable(binders - 1 - index)
+      open.note_use(binders - 1 - index)
+    }
     :constant(name) => need = :constant(name)
     :numeral(_) => {}
-    :prefix(_, operand) => add_symbols(operand, binders, edit symbols)
+    :prefix(_, operand) => add_symbols(operand, binders, edit open, edit symbols)
     :infix(_, left, right) => {
-      add_symbols(left, binders, edit symbols)
-      add_symbols(right, binders, edit symbols)
+      add_symbols(left, binders, edit open, edit symbols)
+      add_symbols(right, binders, edit open, edit symbols)
     }
-    :binder(_, _, sort, body) => {
-      add_symbols(sort, binders, edit symbols)
-      add_symbols(body, binders + 1, edit symbols)
+    :binder(_, hint, sort, body) => {
+      add_symbols(sort, binders, edit open, edit symbols)
+      open.hints.push(hint)
+      open.rivals.push([])
+      add_symbols(body, binders + 1, edit open, edit symbols)
+      open.hints.pop()
+      rivals = open.rivals.remove(binders)
     }
   }
 
   spec operands = symbols
-  symbols.push(Symbol { need, start })
+  symbols.push(Symbol { need, start, rivals })
   proof parts_stay(operands, symbols)
+}
+
+fn OpenBinders.note_use(edit self, variable: Int) {
+  if not @hints.has_primed() { return }
+  hint = @hints.names[variable] else return
+  for name in primed(hint) {
+    if @hints.has_from(variable + 1, name) { @rivals[variable].push_unique(name) }
+  }
 }
 
 pub fn Outline.root(self) -> Int { @symbols.size - 1 }
 
 // Returns the position of the part that comes just before this one.
 pub fn Outline.before(self, part: Int) -> Int { @symbols[part].start - 1 }
+
+pub fn Outline.has_rival(self, binder: Int, name: Text) -> Bool {
+  @symbols[binder].rivals.has(name)
+}
 
 pub fn Outline.has_need(self, part: Int, need: Need) -> Bool {
   proved require 0 <= part <= @root()

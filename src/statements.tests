@@ -17,20 +17,23 @@ pub fn term_of(statement: Str) -> Term {
 }
 
 // Hints and constants come from these few names, which the program also makes up, so they clash.
-const names: List<Text> = ["n", "m", "x", "n1", "Nat", "α"]
+const plain_names: List<Text> = ["n", "m", "x", "n1", "Nat", "α"]
+
+// With these, a hint's primed names are often in use as well.
+pub const primed_names: List<Text> = ["n", "n", "n", "n'", "n'", "n''", "n'''", "n''''", "x"]
 
 // Returns an archive of one theorem, `t`, that has `operators` operators and binders.
-pub fn random_archive(edit rng: random.Rng, operators: Int) -> Text {
+pub fn random_archive(edit rng: random.Rng, operators: Int, names: [Text] = plain_names) -> Text {
   var nodes = Map<Text, Int>()
-  root = add_random_node(edit rng, operators, 0, edit nodes)
+  root = add_random_node(edit rng, operators, 0, names, edit nodes)
   lines = nodes.map((node, number) => "{number} {node}\n")
   "nameless 1\n{lines.join("")}theorem t {root}\nend\n"
 }
 
 // Returns a letters file for those archives. Its names are theirs too, or as long as they may be.
-pub fn random_letters(edit rng: random.Rng) -> Text {
+pub fn random_letters(edit rng: random.Rng, names: [Text] = plain_names) -> Text {
   patterns = names + ["_", "2", "_ _", "¬_", "(_ : _)", "(_ : n)", "(_ : (_ : _))"]
-  var text = "", choices = names + ["y", "n2", "ω".repeat(16)]
+  var text = "", choices = Set.of(names).keys() + ["y", "n2", "ω".repeat(16)]
   for _ in 0..rng.below(8) {
     rng.shuffle(edit choices)
     text.add("{choices[..1 + rng.below(3)].join(" ")} : {patterns[rng.below(patterns.size)]}\n")
@@ -43,6 +46,7 @@ fn add_random_node(
   edit rng: random.Rng,
   operators: Int,
   binders: Int,
+  names: [Text],
   edit nodes: Map<Text, Int>,
 ) -> Int {
   name = names[rng.below(names.size)]
@@ -56,18 +60,18 @@ fn add_random_node(
       "num 2"
     }
   } else if roll < 2 {
-    operand = add_random_node(edit rng, operators - 1, binders, edit nodes)
+    operand = add_random_node(edit rng, operators - 1, binders, names, edit nodes)
     "{Prefix.all[rng.below(Prefix.all.size)].word} {operand}"
   } else if roll < 6 {
     on_left = rng.below(operators)
-    left = add_random_node(edit rng, on_left, binders, edit nodes)
-    right = add_random_node(edit rng, operators - 1 - on_left, binders, edit nodes)
+    left = add_random_node(edit rng, on_left, binders, names, edit nodes)
+    right = add_random_node(edit rng, operators - 1 - on_left, binders, names, edit nodes)
     operator = if roll == 2 { Infix.apply } else { Infix.all[rng.below(Infix.all.size)] }
     "{operator.word} {left} {right}"
   } else {
     in_sort = if roll == 6 { rng.below(operators) } else { 0 }
-    sort = add_random_node(edit rng, in_sort, binders, edit nodes)
-    body = add_random_node(edit rng, operators - 1 - in_sort, binders + 1, edit nodes)
+    sort = add_random_node(edit rng, in_sort, binders, names, edit nodes)
+    body = add_random_node(edit rng, operators - 1 - in_sort, binders + 1, names, edit nodes)
     hint = if rng.below(3) == 0 { "_" } else { name[..] }
     "{Binder.all[rng.below(Binder.all.size)].name} {hint} {sort} {body}"
   }
