@@ -1,7 +1,9 @@
 import random
 import system { FakeLog, FakeStdout }
 import ./legacy { Legacy }
-import ./statements { random_archive, random_letters }
+import ./statements {
+  archive_with_clashes, plain_names, primed_names, random_archive, random_letters,
+}
 import ./syntax
 
 with Log = FakeLog.new(), Stdout, Console = FakeStdout.new()
@@ -59,8 +61,9 @@ fn entry_of(text: Str, letters: Str = "") -> Text {
 
 test "a printed statement encodes back, and the old reader sees no change in it" (seed: u64) {
   var rng = random.new(seed)
+  names = each(plain_names, primed_names)
   for operators in 0..40 {
-    text = random_archive(edit rng, operators)
+    text = random_archive(edit rng, operators, names)
     entry = entry_of(text)
     expect Checker.open(text).compare(0, entry) == :faithful
 
@@ -84,12 +87,23 @@ fn without_made_up_names(entry: Str, text: Str) -> Text {
 
 test "a letters file changes only made-up names, and the encoder confirms the line" (seed: u64) {
   var rng = random.new(seed)
+  names = each(plain_names, primed_names)
   for operators in 0..40 {
-    text = random_archive(edit rng, operators)
-    entry = entry_of(text, random_letters(edit rng))
+    text = random_archive(edit rng, operators, names)
+    entry = entry_of(text, random_letters(edit rng, names))
     expect Checker.open(text).compare(0, entry) == :faithful
     expect without_made_up_names(entry, text) == without_made_up_names(entry_of(text), text)
   }
+}
+
+test "a letters file that takes a primed name doesn't change the lists" {
+  text = archive_with_clashes("∀ _a n n_2 n'' : S, F n n''")
+  expect entry_of(text) == "t: ∀ s n n' n'' : S, F n n''"
+  expect entry_of(text, "n' : S") == "t: ∀ n' n n''' n'' : S, F n n''"
+
+  again = archive_with_clashes("∀ _a n n_2 : S, ∃ n_3 n'' : S, F n n''")
+  expect entry_of(again) == "t: ∀ s n n' : S, ∃ n'' : S, ∃ n'' : S, F n n''"
+  expect entry_of(again, "n' : S") == "t: ∀ n' n n''' : S, ∃ n'' : S, ∃ n'' : S, F n n''"
 }
 
 // A line is held whole, on both sides, so its size is what bounds the memory for one theorem.

@@ -1,12 +1,14 @@
 // Chooses a name for each variable of a nameless statement.
 //
 // A `scope` has the names of the binders around a term, with the innermost last.
+//
+// A variable's *usual* name is the hint, or the primed hint, that it has with no letters file.
 part proofs/naming
 
 import ./conventions { Conventions }
 import ./letters
 import ./outline { Need, Outline, needs }
-import ./primes { primed }
+import ./primes { NameStack, primed }
 import ./syntax { Binder, Infix, Prefix }
 import ./term { Term, deepest, is_closed, level_count }
 
@@ -168,7 +170,8 @@ data Namer {
   conventions: read Conventions,
   scope: List<Text> = [],
   sorts: List<read Term> = [],      // The sort of each variable in the scope.
-  made_up: Set<Text> = Set(),       // The names in the scope that aren't hints.
+  usual: NameStack = NameStack(),   // The usual name of each.
+  made_up: Set<Text> = Set(),       // The names in the scope that aren't given.
   numbers: Map<Text, Int> = Map(),  // The last one that each letter got, so none is tried twice.
 }
 
@@ -202,6 +205,8 @@ pub fn choose_names(statement: Term, conventions: Conventions) -> Named {
   root = namer.outline.root()
   namer.name_term(statement, root)
 }
+
+fn Given.has(self, name: Text) -> Bool { @hints.has(name) or @constants.has(name) }
 
 fn Given.collect(edit self, term: Term) {
   claim every name: Text {
@@ -252,25 +257,22 @@ fn Namer.name_term(edit self, term: Term, at: Int) -> Named {
     :binder(kind, hint, sort, body) => {
       named_sort = @name_term(sort, @outline.before(at - 1))
       proof if hint is some(wanted) { only_its_meaning_is_hidden(wanted, body, @scope, 1) }
-      name: Text = if hint is some(wanted)
-          and not @outline.has_need(at - 1, meaning(wanted, @scope)) {
-        wanted
-      } else if hint is some(wanted) and @free_primed(wanted) is some(free) {
-        free
-      } else {
-        @make_up_name(sort)
-      }
+      usual = if hint is some(wanted) { @usual_name(wanted, at) } else { none }
+      name = @name_from_hint(hint, usual) else @make_up_name(sort)
+      is_made_up = hint != name and not @given.has(name)
 
       proof unused_name_hides_nothing(name, body, @scope, 1)
       proof stays_visible(name, body, @scope, 0)
       proof if hint is some(wanted) { hiding_is_unwritable(wanted, body, @scope) }
       @scope.push(name)
       @sorts.push(sort)
-      if hint != name { @made_up.add(name) }
+      @usual.push(usual)
+      if is_made_up { @made_up.add(name) }
       named_body = @name_term(body, at - 1)
       _ = @scope.pop()
       _ = @sorts.pop()
-      if hint != name { @made_up.swap_remove(name) }
+      @usual.pop()
+      if is_made_up { @made_up.swap_remove(name) }
       :binder(kind, name, named_sort, named_body)
     }
   }
@@ -281,12 +283,22 @@ fn meaning(name: Text, scope: [Text]) -> Need {
   if scope.find_last(name) is some(outer) { :variable(outer) } else { :constant(name) }
 }
 
-fn Namer.free_primed(self, hint: Text) -> Text? {
-  for name in primed(hint) {
-    if is_free(name, @given, @made_up) { return name }
-  }
+// `at` is the binder's position in the outline.
+fn Namer.usual_name(self, hint: Text, at: Int) -> Text? {
+  if not @outline.has_need(at - 1, meaning(hint, @scope)) { return hint }
+  primed(hint).first_where(name => {
+    not @usual.has_from(0, name)
+      and not @outline.has_need(at - 1, :constant(name))
+      and not @outline.has_rival(at, name)
+  })
+}
 
-  none
+// Only under a letters file can the usual name be taken. The one in its place has to be free, since
+// one that's also a hint could begin a new list, and a letters file mustn't change the lists.
+fn Namer.name_from_hint(self, hint: Text?, usual: Text?) -> Text? {
+  name = try usual
+  if not @made_up.has(name) { return name }
+  primed(try hint).first_where(other => is_free(other, @given, @made_up))
 }
 
 fn Namer.make_up_name(edit self, sort: Term) -> Text {
@@ -330,7 +342,7 @@ fn Namer.pick(edit self, choices: [Text]) -> Text {
 // gets this far.
 fn out_of_numbers() -> never { panic("a letter has had every number") }
 
-// A made-up name avoids the hints too, so that it's never the reason why one is dropped.
+// A letter avoids the hints too, so that it's never the reason why one is dropped.
 fn is_free(name: Text, given: Given, made_up: Set<Text>) -> Bool {
-  not made_up.has(name) and not given.hints.has(name) and not given.constants.has(name)
+  not made_up.has(name) and not given.has(name)
 }

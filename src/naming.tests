@@ -1,4 +1,6 @@
-import ./statements { term_of }
+import random
+import ./archive
+import ./statements { primed_names, random_archive, random_letters, term_of }
 
 fn binder_names(named: Named) -> List<Text> {
   match named {
@@ -25,7 +27,7 @@ test "a letter's number keeps rising through the statement" {
   expect names("(∀ _a _b : Group, 0) ∧ ∀ _a _b : Group, ∀ _c _d : Hom, 0") == "g g1 g g2 h h1"
 }
 
-test "a made-up name avoids every constant and hint in the statement" {
+test "a letter avoids every constant and hint in the statement" {
   expect names("∀ _a : Nat, _a = n") == "m"
   expect names("∀ _a : Set A, 0") == "B"
   expect names("∀ _a : Nat, ∀ n : Nat, _a < n") == "m n"
@@ -64,6 +66,85 @@ test "a primed name doesn't cost an inner binder its hint" {
 
 test "an enclosing binder's name is skipped, even if it isn't needed" {
   expect names("∀ x' x x_2 : S, x") == "x' x x''"
+}
+
+test "a primed name is used even if it's a hint or a constant where that does no harm" {
+  expect names("P x' ∧ ∀ x x_2 : S, x < x_2") == "x x'"
+  expect names("∀ x : S, ∀ x_2 : Fin x', x < x_2") == "x x'"
+  expect names("∀ x : S, (∃ x_2 : S, x < x_2) ∧ ∃ x' : S, x < x'") == "x x' x'"
+  expect names("∀ x x_2 : S, x < x_2 ∧ ∀ x' : S, x < x'") == "x x' x'"
+  expect names("∀ x x_2 : S, ∀ x' : Fin x_2, x") == "x x' x'"
+}
+
+test "an enclosing binder whose hint clashed doesn't hold on to that hint" {
+  expect names("∀ e'_2 : S, e' ∧ ∀ e_2 : S, e") == "e'' e'"
+}
+
+test "a variable that a letters file moves takes only a free name" {
+  expect names("∀ _a n n_2 n'' : S, n", "n' : S") == "n' n n''' n''"
+  expect names("∀ _a n n_2 n_3 : S, n ∧ ∀ n'' : S, 0", "n' : S") == "n' n n''' n'' n''"
+  expect names("∀ _a _b _c n n_2 : S, n", "n' n'' n''' t : S") == "n' n'' n''' n t"
+}
+
+// Whether the term, which is `depth` binders inside some variable's, uses that variable.
+fn uses_variable(term: Term, depth: Int) -> Bool {
+  match term {
+    :variable(index) => index == depth
+    :constant(_) | :numeral(_) => false
+    :prefix(_, operand) => uses_variable(operand, depth)
+    :infix(_, left, right) => uses_variable(left, depth) or uses_variable(right, depth)
+    :binder(_, _, sort, body) => uses_variable(sort, depth) or uses_variable(body, depth + 1)
+  }
+}
+
+// Whether that variable's having this name would hide a constant or make an inner hint clash.
+fn does_harm(name: Text, term: Term, depth: Int) -> Bool {
+  match term {
+    :variable(_) | :numeral(_) => false
+    :constant(constant) => constant == name
+    :prefix(_, operand) => does_harm(name, operand, depth)
+    :infix(_, left, right) => does_harm(name, left, depth) or does_harm(name, right, depth)
+    :binder(_, hint, sort, body) => (hint == name and uses_variable(body, depth + 1))
+      or does_harm(name, sort, depth)
+      or does_harm(name, body, depth + 1)
+  }
+}
+
+// A slow model of the rule on primes. A name in `passable` may be passed over, though it would do.
+fn expect_primes(term: Term, named: Named, scope: [Text], passable: [Text]) {
+  match (term, named) {
+    (:prefix(_, operand), :prefix(_, written)) => expect_primes(operand, written, scope, passable)
+    (:infix(_, left, right), :infix(_, named_left, named_right)) => {
+      expect_primes(left, named_left, scope, passable)
+      expect_primes(right, named_right, scope, passable)
+    }
+    (:binder(_, hint, sort, body), :binder(_, name, named_sort, named_body)) => {
+      if hint is some(wanted) and wanted != name {
+        choices = [1, 2, 3].map(count => wanted + "'".repeat(count))
+        usable = choices.filter(choice => not scope.has(choice) and not does_harm(choice, body, 0))
+        expect usable.has(name) or not choices.has(name)
+        expect usable[..usable.find(name) else usable.size].all(passed => passable.has(passed))
+      }
+
+      expect_primes(sort, named_sort, scope, passable)
+      expect_primes(body, named_body, scope + [name], passable)
+    }
+    else => {}
+  }
+}
+
+test "a hint that clashes gets the fewest primes that will do" (seed: u64) {
+  var rng = random.new(seed)
+  for operators in 0..40 {
+    text = random_archive(edit rng, operators, primed_names)
+    stored = archive.parse(text)
+    statement = stored.expand(stored.theorems[0], 1000)
+    expect_primes(statement, choose_names(statement, Conventions()), [], [])
+
+    letters = conventions.parse(random_letters(edit rng, primed_names))
+    given = text.words().map(word => "{word}")
+    expect_primes(statement, choose_names(statement, letters), [], given)
+  }
 }
 
 test "an entry beats the built-in letters, which apply if none matches" {

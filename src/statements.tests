@@ -17,7 +17,7 @@ pub fn term_of(statement: Str) -> Term {
 }
 
 // Hints and constants come from these few names, which the program also makes up, so they clash.
-const plain_names: List<Text> = ["n", "m", "x", "n1", "Nat", "α"]
+pub const plain_names: List<Text> = ["n", "m", "x", "n1", "Nat", "α"]
 
 // With these, a hint's primed names are often in use as well.
 pub const primed_names: List<Text> = ["n", "n", "n", "n'", "n'", "n''", "n'''", "n''''", "x"]
