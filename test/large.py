@@ -1,6 +1,7 @@
 #!/usr/bin/env python3
 """Runs the built program, $PROGRAM, on a long archive and on the largest statements it allows."""
 import os
+import re
 import subprocess
 import time
 
@@ -101,6 +102,23 @@ printed = run("200,000 made-up names", "catalog", archive_of(nodes))
 assert (printed.returncode, printed.stderr) == (0, ""), printed.stderr
 assert printed.stdout.startswith("t: ∀ n m k n1 n2 ")
 
+# 4,000 hints that clash, around nearly 200,000 more, for which every primed name is taken.
+nodes = ["const Nat", "const e", "lambda e 0 1"] + [f"add {n} {n}" for n in range(2, 19)]
+nodes += ["add 19 18"]
+nodes += [f"forall e 0 {n}" for n in range(20, 4020)]
+printed = run("200,000 hints that clash", "catalog", archive_of(nodes))
+assert (printed.returncode, printed.stderr) == (0, ""), printed.stderr
+assert printed.stdout.startswith("t: ∀ e' e'' e''' n m k n1 n2 ")
+
+# A primed hint is written out at each use, and each use here is under a binder with a primed hint.
+hint = "a" * 380
+nodes = ["var 1"] + [f"add {n} {n}" for n in range(18)]
+nodes += ["const S", f"const {hint}", "eq 18 20", f"forall {hint}' 19 21", f"forall {hint} 19 22"]
+printed = run("100 MB of primed names", "catalog", archive_of(nodes))
+assert (printed.returncode, printed.stderr) == (0, ""), printed.stderr
+name = f"{hint}''"
+assert printed.stdout == f"t: ∀ {name} {hint}' : S, {doubled(name, 18)} = {hint}\n"
+
 # Each of the long words would make a line of 26 GB.
 long = "a" * 100_000
 doublings = [f"add {n} {n}" for n in range(18)]
@@ -197,5 +215,24 @@ expect_times_to_add(
         "binders with a hint": lambda times: doubled("(∀ x : S, x)", times),
     },
     depth=4000,
+    size=16,
+)
+
+
+def with_rivals(depth, part):
+    """Each outer hint clashes, and loses its primed names to binders that come after the part."""
+    variables = [f"v{n}" for n in range(depth)]
+    uses = " + ".join(variables)
+    source = f"t: ∀ {' '.join(variables)} : S, {part} = e ∧ ∀ e' e'' e''' : S, {uses}\n"
+    command = [os.environ["PROGRAM"], "encode", "-"]
+    encoded = subprocess.check_output(command, input=source, encoding="utf-8")
+    return re.sub(r"forall v\d+", "forall e", encoded)
+
+
+expect_times_to_add(
+    "catalog",
+    nestings={"hints whose primes are wanted inside": with_rivals},
+    parts={"binders with a primed hint": lambda times: doubled("(∀ e' e'' e''' : S, e')", times)},
+    depth=2000,
     size=16,
 )
