@@ -7,8 +7,9 @@ part proofs/naming
 
 import ./conventions { Conventions }
 import ./letters
+import ./name_stack { NameStack }
 import ./outline { Need, Outline, needs }
-import ./primes { NameStack, primed }
+import ./primes { primed }
 import ./syntax { Binder, Infix, Prefix }
 import ./term { Term, deepest, is_closed, level_count }
 
@@ -278,16 +279,17 @@ fn Namer.name_term(edit self, term: Term, at: Int) -> Named {
   }
 }
 
-// Returns what a name stands for in this scope, which is what a new binder with it would hide.
-fn meaning(name: Text, scope: [Text]) -> Need {
-  if scope.find_last(name) is some(outer) { :variable(outer) } else { :constant(name) }
-}
-
 // `at` is the binder's position in the outline.
 fn Namer.usual_name(self, hint: Text, at: Int) -> Text? {
-  if not @outline.has_need(at - 1, meaning(hint, @scope)) { return hint }
+  hidden: Need = if @usual.find_last(hint) is some(outer) {
+    :variable(outer)
+  } else {
+    :constant(hint)
+  }
+
+  if not @outline.has_need(at - 1, hidden) { return hint }
   primed(hint).first_where(name => {
-    not @usual.has_from(0, name)
+    @usual.find_last(name) is none
       and not @outline.has_need(at - 1, :constant(name))
       and not @outline.has_rival(at, name)
   })

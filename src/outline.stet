@@ -7,7 +7,8 @@
 // have to give up if the outer one took the name, because its body needs the outer variable.
 part proofs/outline
 
-import ./primes { NameStack, primed }
+import ./name_stack { NameStack }
+import ./primes { primed }
 import ./term { Term, deepest, is_closed, level_count }
 
 // A variable is known by how many binders are around its own.
@@ -17,7 +18,11 @@ pub type Need = constant(Text) | variable(Int)
 data Symbol { need: Need?, start: Size, rivals: List<Text> }
 
 // The binders around a term, and the rivals that each has been found to have so far.
-data OpenBinders { hints: NameStack = NameStack(), rivals: List<List<Text>> = [] }
+data OpenBinders {
+  hints: NameStack = NameStack(),
+  rivals: List<List<Text>> = [],
+  has_met_prime: Bool = false,  // Until a hint ends in one, there are no rivals to look for.
+}
 
 pub type Outline { symbols: List<Symbol>, positions: Map<Need, List<Int>> }
   claim is_index(@positions, @symbols)
@@ -77,11 +82,9 @@ fn add_symbols(term: Term, binders: Size, edit open: OpenBinders, edit symbols: 
     }
     :binder(_, hint, sort, body) => {
       add_symbols(sort, binders, edit open, edit symbols)
-      open.hints.push(hint)
-      open.rivals.push([])
+      open.enter(hint)
       add_symbols(body, binders + 1, edit open, edit symbols)
-      open.hints.pop()
-      rivals = open.rivals.remove(binders)
+      rivals = open.leave()
     }
   }
 
@@ -90,11 +93,25 @@ fn add_symbols(term: Term, binders: Size, edit open: OpenBinders, edit symbols: 
   proof parts_stay(operands, symbols)
 }
 
+fn OpenBinders.enter(edit self, hint: Text?) {
+  if hint is some(name) and name.ends_with("'") { @has_met_prime = true }
+  @hints.push(hint)
+  @rivals.push([])
+}
+
+// Returns the innermost binder's rivals.
+fn OpenBinders.leave(edit self) -> List<Text> {
+  @hints.pop()
+  @rivals.remove(@rivals.size - 1)
+}
+
 fn OpenBinders.note_use(edit self, variable: Int) {
-  if not @hints.has_primed() { return }
+  if not @has_met_prime { return }
   hint = @hints.names[variable] else return
   for name in primed(hint) {
-    if @hints.has_from(variable + 1, name) { @rivals[variable].push_unique(name) }
+    if @hints.find_last(name) is some(inner) and inner > variable {
+      @rivals[variable].push_unique(name)
+    }
   }
 }
 

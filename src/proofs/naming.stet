@@ -56,6 +56,11 @@ spec fn is_visible(term: Term, scope: [Text], depth: Int) -> Bool {
   }
 }
 
+// What a name stands for in this scope, which is what a new binder with it would hide.
+spec fn meaning(name: Text, scope: [Text]) -> Need {
+  if scope.find_last(name) is some(outer) { :variable(outer) } else { :constant(name) }
+}
+
 proof fn nothing_hidden_at_first(term: Term, depth: Int) { claim is_visible(term, [], depth) }
 
 proof fn unused_name_hides_nothing(name: Text, term: Term, scope: [Text], depth: Int) {
