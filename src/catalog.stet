@@ -6,7 +6,9 @@ import ./grammar {
   Written, has_fewest_parentheses, is_grammatical, lists_no_name_twice, reading, spelling,
 }
 import ./legacy { Checker }
-import ./naming { Named, follows_conventions, keeps_hints, makes_up_unused_names, means }
+import ./naming {
+  Named, follows_conventions, keeps_hints, makes_up_unused_names, means, primes_hints,
+}
 import ./printer
 import ./renaming { differ_only_in_made_up_names, namings_print_alike }
 import ./term { Term, deepest }
@@ -15,8 +17,8 @@ import ./term { Term, deepest }
 type Reason = unexpandable(Unexpandable) | hint_dropped | different
 
 // Whether the line is the theorem's name and then its statement, in which no name hides anything,
-// the hints are kept, made-up names come from the closest entry, no list has a name twice, and no
-// parentheses could be saved.
+// the hints are kept or primed, other names come from the closest entry, no list has a name twice,
+// and no parentheses could be saved.
 spec fn is_entry(line: Str, name: Str, statement: Term, conventions: Conventions) -> Bool {
   any written: Written {
     line.bytes == name.bytes + ": ".bytes + spelling(written)
@@ -26,7 +28,8 @@ spec fn is_entry(line: Str, name: Str, statement: Term, conventions: Conventions
       and lists_no_name_twice(written)
       and means(reading(written), [], statement)
       and keeps_hints(reading(written), [], statement)
-      and makes_up_unused_names(reading(written), [], statement, statement)
+      and makes_up_unused_names(reading(written), [], [], statement, statement)
+      and primes_hints(reading(written), [], statement, statement, conventions)
       and follows_conventions(reading(written), [], [], statement, statement, conventions)
   }
 }
@@ -50,9 +53,9 @@ pub proof fn letters_change_only_made_up_names(
 
   prove every one: Named, other: Named {
     if means(one, [], statement)
-        and makes_up_unused_names(one, [], statement, statement)
+        and makes_up_unused_names(one, [], [], statement, statement)
         and means(other, [], statement)
-        and makes_up_unused_names(other, [], statement, statement) {
+        and makes_up_unused_names(other, [], [], statement, statement) {
       differ_only_in_made_up_names(
         printer.printed_form(one),
         printer.printed_form(other),

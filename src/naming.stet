@@ -8,8 +8,8 @@ part proofs/naming
 import ./conventions { Conventions }
 import ./letters
 import ./name_stack { NameStack }
-import ./outline { Need, Outline, needs }
-import ./primes { primed }
+import ./outline { Need, Outline, needs, needs_under }
+import ./primes { is_primed, primed }
 import ./syntax { Binder, Infix, Prefix }
 import ./term { Term, deepest, is_closed, level_count }
 
@@ -49,7 +49,8 @@ spec fn is_innermost(scope: [Text], at: Int, name: Text) -> Bool {
 }
 
 // Whether each binder has its hint, unless there's no way at all to write its body under that name.
-// A name that isn't its binder's hint mustn't be one that a binder in its body asks for.
+// A name that isn't its binder's hint mustn't be one that a binder in its body asks for, unless
+// it's a primed hint and no such binder needs the variable.
 pub spec fn keeps_hints(named: Named, scope: [Text], term: Term) -> Bool {
   match term {
     :variable(_) | :constant(_) | :numeral(_) => true
@@ -60,7 +61,7 @@ pub spec fn keeps_hints(named: Named, scope: [Text], term: Term) -> Bool {
       and keeps_hints(named_right, scope, right)
     :binder(_, hint, sort, body) => named is :binder(_, name, named_sort, named_body)
       and (hint == name
-        or (not has_hint(body, name)
+        or ((not has_hint(body, name) or (is_primed(name, hint) and not needs_under(body, 0, name)))
           and (hint is not some(wanted) or is_unwritable(body, scope + [wanted]))))
       and keeps_hints(named_sort, scope, sort)
       and keeps_hints(named_body, scope + [name], body)
@@ -89,34 +90,91 @@ spec fn is_unused(name: Text, scope: [Text], statement: Term) -> Bool {
   not is_given(name, statement) and not scope.has(name)
 }
 
-// Whether a binder has its hint just when that hides nothing, and otherwise has an unused name.
+// Whether each hint that's not kept gets the fewest primes that can be used, if any can. Only if
+// the letters file has a name that ends in a prime may a hint or a constant be passed over as well.
 // `term` is a part of `statement`.
+pub spec fn primes_hints(
+  named: Named,
+  scope: [Text],
+  term: Term,
+  statement: Term,
+  conventions: Conventions,
+) -> Bool {
+  match term {
+    :variable(_) | :constant(_) | :numeral(_) => true
+    :prefix(_, operand) => named is :prefix(_, named_operand)
+      and primes_hints(named_operand, scope, operand, statement, conventions)
+    :infix(_, left, right) => named is :infix(_, named_left, named_right)
+      and primes_hints(named_left, scope, left, statement, conventions)
+      and primes_hints(named_right, scope, right, statement, conventions)
+    :binder(_, hint, sort, body) => named is :binder(_, name, named_sort, named_body)
+      and (hint == name or has_fewest_primes(name, hint, body, scope, statement, conventions))
+      and primes_hints(named_sort, scope, sort, statement, conventions)
+      and primes_hints(named_body, scope + [name], body, statement, conventions)
+  }
+}
+
+spec fn has_fewest_primes(
+  name: Text,
+  hint: Text?,
+  body: Term,
+  scope: [Text],
+  statement: Term,
+  conventions: Conventions,
+) -> Bool {
+  (not is_primed(name, hint) or (not scope.has(name) and is_harmless(name, body)))
+    and every other: Text {
+      if is_primed(other, hint) and not scope.has(other) and is_harmless(other, body) {
+        (is_primed(name, hint) and name.size <= other.size)
+          or (conventions.has_primed_name() and is_given(other, statement))
+      }
+    }
+}
+
+// Whether a binder with this name would neither hide a constant nor cost an inner one its hint.
+spec fn is_harmless(name: Text, body: Term) -> Bool {
+  not has_constant(body, name) and not needs_under(body, 0, name)
+}
+
+// `usual` has the usual names of the scope's variables.
+pub spec fn usual_name_of(hint: Text?, body: Term, scope: [Text], usual: [Text?]) -> Text? {
+  wanted = try hint
+  if not hides(wanted, body, scope, 1) { return wanted }
+  primed(wanted).first_where(name => not usual.has(name) and is_harmless(name, body))
+}
+
+// Whether a binder has its usual name just when that's one of the statement's hints or constants,
+// and otherwise has an unused name.
 pub spec fn makes_up_unused_names(
   named: Named,
   scope: [Text],
+  usual: [Text?],
   term: Term,
   statement: Term,
 ) -> Bool {
   match term {
     :variable(_) | :constant(_) | :numeral(_) => true
     :prefix(_, operand) => named is :prefix(_, named_operand)
-      and makes_up_unused_names(named_operand, scope, operand, statement)
+      and makes_up_unused_names(named_operand, scope, usual, operand, statement)
     :infix(_, left, right) => named is :infix(_, named_left, named_right)
-      and makes_up_unused_names(named_left, scope, left, statement)
-      and makes_up_unused_names(named_right, scope, right, statement)
-    :binder(_, hint, sort, body) => named is :binder(_, name, named_sort, named_body)
-      and (if hint is some(wanted) and not hides(wanted, body, scope, 1) {
-        name == wanted
-      } else {
-        is_unused(name, scope, statement)
-      })
-      and makes_up_unused_names(named_sort, scope, sort, statement)
-      and makes_up_unused_names(named_body, scope + [name], body, statement)
+      and makes_up_unused_names(named_left, scope, usual, left, statement)
+      and makes_up_unused_names(named_right, scope, usual, right, statement)
+    :binder(_, hint, sort, body) => {
+      own = usual_name_of(hint, body, scope, usual)
+      named is :binder(_, name, named_sort, named_body)
+        and (if own is some(wanted) and is_given(wanted, statement) {
+          name == wanted
+        } else {
+          is_unused(name, scope, statement)
+        })
+        and makes_up_unused_names(named_sort, scope, usual, sort, statement)
+        and makes_up_unused_names(named_body, scope + [name], usual + [own], body, statement)
+    }
   }
 }
 
-// Whether each made-up name comes from the closest entry, wherever any entry matches its sort.
-// `sorts` has the sorts of the scope's variables.
+// Whether each name that's neither a hint nor a primed hint comes from the closest entry, wherever
+// any entry matches its sort. `sorts` has the sorts of the scope's variables.
 pub spec fn follows_conventions(
   named: Named,
   scope: [Text],
@@ -134,6 +192,7 @@ pub spec fn follows_conventions(
       and follows_conventions(named_right, scope, sorts, right, statement, conventions)
     :binder(_, hint, sort, body) => named is :binder(_, name, named_sort, named_body)
       and (hint == name
+        or is_primed(name, hint)
         or not conventions.has_match(sort, sorts)
         or any position, entry in conventions.entries {
           conventions.is_closest(position, sort, sorts)
@@ -184,9 +243,13 @@ pub fn choose_names(statement: Term, conventions: Conventions) -> Named {
 
   // The author's hint is kept whenever it causes no clash.
   claim keeps_hints(result, [], statement)
-  claim makes_up_unused_names(result, [], statement, statement)
+  claim makes_up_unused_names(result, [], [], statement, statement)
 
-  // Where any entry matches a variable's sort, a name that's made up for it comes from the closest.
+  // A hint that clashes gets one to three primes, unless none of those names can be used.
+  claim primes_hints(result, [], statement, statement, conventions)
+
+  // Where any entry matches a variable's sort, a name that's made up from it comes from the
+  // closest.
   claim follows_conventions(result, [], [], statement, statement, conventions)
 
   // There's always an answer.
@@ -239,10 +302,12 @@ fn Namer.name_term(edit self, term: Term, at: Int) -> Named {
   from term
   proved require is_closed(term, @scope.size) and @outline.has_at(at, term, @scope.size)
   proved require is_collected(term, @given) and is_visible(term, @scope, 0)
-  proved require @knows_used_names() and @sorts.size == @scope.size
-  claim @scope == old @scope and @sorts == old @sorts and @knows_used_names()
+  proved require @knows_used_names() and @knows_usual_names() and @sorts.size == @scope.size
+  claim @scope == old @scope and @sorts == old @sorts and @usual.names == old @usual.names
+  claim @knows_used_names()
   claim means(result, old @scope, term) and keeps_hints(result, old @scope, term)
-  claim makes_up_unused_names(result, old @scope, term, @statement)
+  claim makes_up_unused_names(result, old @scope, old @usual.names, term, @statement)
+  claim primes_hints(result, old @scope, term, @statement, @conventions)
   claim follows_conventions(result, old @scope, old @sorts, term, @statement, @conventions)
 
   match term {
@@ -257,9 +322,10 @@ fn Namer.name_term(edit self, term: Term, at: Int) -> Named {
     }
     :binder(kind, hint, sort, body) => {
       named_sort = @name_term(sort, @outline.before(at - 1))
-      proof if hint is some(wanted) { only_its_meaning_is_hidden(wanted, body, @scope, 1) }
-      usual = if hint is some(wanted) { @usual_name(wanted, at) } else { none }
+      usual = @usual_name(hint, proof_only(body), at)
       name = @name_from_hint(hint, usual) else @make_up_name(sort)
+      proof rivals_are_hints(body, 0)
+      prove hint == name or has_fewest_primes(name, hint, body, @scope, @statement, @conventions)
       is_made_up = hint != name and not @given.has(name)
 
       proof unused_name_hides_nothing(name, body, @scope, 1)
@@ -280,15 +346,35 @@ fn Namer.name_term(edit self, term: Term, at: Int) -> Named {
 }
 
 // `at` is the binder's position in the outline.
-fn Namer.usual_name(self, hint: Text, at: Int) -> Text? {
-  hidden: Need = if @usual.find_last(hint) is some(outer) {
-    :variable(outer)
-  } else {
-    :constant(hint)
+fn Namer.usual_name(self, hint: Text?, body: ProofOnly<Term>, at: Int) -> Text? {
+  proved require @outline.is_binder_at(at, hint, body, @scope.size)
+  proved require @knows_usual_names() and is_visible(body, @scope, 1)
+  proved require hint is not some(name) or is_given(name, @statement)
+  claim result == usual_name_of(hint, body, @scope, @usual.names)
+  claim result == hint or every other: Text {
+    if is_primed(other, hint) and not @scope.has(other) and is_harmless(other, body) {
+      result is some(name) and name.size <= other.size
+    }
   }
 
-  if not @outline.has_need(at - 1, hidden) { return hint }
-  primed(hint).first_where(name => {
+  claim if result != hint and result is some(name) {
+    is_primed(name, hint)
+      and is_harmless(name, body)
+      and (not @scope.has(name)
+        or (@conventions.has_primed_name() and not is_given(name, @statement)))
+  }
+
+  wanted = try hint
+  proof only_its_meaning_is_hidden(wanted, body, @scope, 1)
+  proof constants_are_needs(body, @scope.size + 1)
+  hidden: Need = if @usual.find_last(wanted) is some(outer) {
+    :variable(outer)
+  } else {
+    :constant(wanted)
+  }
+
+  if not @outline.has_need(at - 1, hidden) { return wanted }
+  primed(wanted).first_where(name => {
     @usual.find_last(name) is none
       and not @outline.has_need(at - 1, :constant(name))
       and not @outline.has_rival(at, name)
@@ -298,6 +384,21 @@ fn Namer.usual_name(self, hint: Text, at: Int) -> Text? {
 // Only under a letters file can the usual name be taken. The one in its place has to be free, since
 // one that's also a hint could begin a new list, and a letters file mustn't change the lists.
 fn Namer.name_from_hint(self, hint: Text?, usual: Text?) -> Text? {
+  proved require @knows_used_names()
+  claim match usual {
+    none => result is none
+    some(name) => if is_given(name, @statement) or not @scope.has(name) {
+      result == name
+    } else {
+      (result is not some(free) or (is_primed(free, hint) and is_unused(free, @scope, @statement)))
+        and every other: Text {
+          if is_primed(other, hint) and is_unused(other, @scope, @statement) {
+            result is some(free) and free.size <= other.size
+          }
+        }
+    }
+  }
+
   name = try usual
   if not @made_up.has(name) { return name }
   primed(try hint).first_where(other => is_free(other, @given, @made_up))
@@ -306,6 +407,7 @@ fn Namer.name_from_hint(self, hint: Text?, usual: Text?) -> Text? {
 fn Namer.make_up_name(edit self, sort: Term) -> Text {
   proved require @knows_used_names()
   claim is_unused(result, @scope, @statement)
+  claim if result.ends_with("'") { @conventions.has_primed_name() }
   claim if @conventions.has_match(sort, @sorts) {
     any position, entry in @conventions.entries {
       @conventions.is_closest(position, sort, @sorts)
@@ -325,6 +427,7 @@ fn Namer.make_up_name(edit self, sort: Term) -> Text {
 fn Namer.pick(edit self, choices: [Text]) -> Text {
   proved require @knows_used_names() and not choices.is_empty()
   claim is_unused(result, @scope, @statement) and is_picked(result, choices, @scope, @statement)
+  claim if result.ends_with("'") { choices.has(result) }
 
   for letter in choices {
     if is_free(letter, @given, @made_up) { return letter }

@@ -8,7 +8,7 @@
 part proofs/outline
 
 import ./name_stack { NameStack }
-import ./primes { primed }
+import ./primes { is_primed, primed }
 import ./term { Term, deepest, is_closed, level_count }
 
 // A variable is known by how many binders are around its own.
@@ -18,11 +18,14 @@ pub type Need = constant(Text) | variable(Int)
 data Symbol { need: Need?, start: Size, rivals: List<Text> }
 
 // The binders around a term, and the rivals that each has been found to have so far.
-data OpenBinders {
+type OpenBinders {
   hints: NameStack = NameStack(),
   rivals: List<List<Text>> = [],
   has_met_prime: Bool = false,  // Until a hint ends in one, there are no rivals to look for.
 }
+  claim @rivals.size == @hints.names.size
+  claim @has_met_prime
+    or every hint in @hints.names { hint is not some(name) or not name.ends_with("'") }
 
 pub type Outline { symbols: List<Symbol>, positions: Map<Need, List<Int>> }
   claim is_index(@positions, @symbols)
@@ -39,9 +42,39 @@ pub spec fn needs(term: Term, binders: Int, need: Need) -> Bool {
   }
 }
 
+// Whether a binder in `term` has this hint, and a body that needs the variable that `index` counts
+// out to from `term`.
+pub spec fn needs_under(term: Term, index: Int, hint: Text) -> Bool {
+  match term {
+    :variable(_) | :constant(_) | :numeral(_) => false
+    :prefix(_, operand) => needs_under(operand, index, hint)
+    :infix(_, left, right) => needs_under(left, index, hint) or needs_under(right, index, hint)
+    :binder(_, own, sort, body) => (own == hint and has_variable(body, index + 1))
+      or needs_under(sort, index, hint)
+      or needs_under(body, index + 1, hint)
+  }
+}
+
+spec fn has_variable(term: Term, index: Int) -> Bool {
+  match term {
+    :variable(own) => own == index
+    :constant(_) | :numeral(_) => false
+    :prefix(_, operand) => has_variable(operand, index)
+    :infix(_, left, right) => has_variable(left, index) or has_variable(right, index)
+    :binder(_, _, sort, body) => has_variable(sort, index) or has_variable(body, index + 1)
+  }
+}
+
 // Whether the part that ends at `at` is `term`, with `binders` around it.
 pub spec fn Outline.has_at(self, at: Int, term: Term, binders: Int) -> Bool {
   is_at(@symbols, at, term, binders)
+}
+
+// Whether that part is a binder with this hint and body.
+pub spec fn Outline.is_binder_at(self, at: Int, hint: Text?, body: Term, binders: Int) -> Bool {
+  @symbols.get(at) is some(symbol)
+    and are_rivals(symbol.rivals, hint, body)
+    and @has_at(at - 1, body, binders + 1)
 }
 
 pub fn Outline.new(statement: Term) -> Outline {
@@ -62,6 +95,16 @@ pub fn Outline.new(statement: Term) -> Outline {
 
 fn add_symbols(term: Term, binders: Size, edit open: OpenBinders, edit symbols: List<Symbol>) {
   proved require binders + level_count(term) <= deepest
+  proved require is_closed(term, binders) and open.rivals.size == binders
+  claim open.hints.names == (old open).hints.names
+  claim every variable in 0..binders {
+    every name: Text {
+      open.rivals[variable].has(name)
+        == ((old open).rivals[variable].has(name)
+          or is_rival(name, variable, open.hints.names, term))
+    }
+  }
+
   claim extends(symbols, old symbols)
   claim is_at(symbols, symbols.size - 1, term, binders)
   claim start_of(symbols, symbols.size - 1) == (old symbols).size
@@ -94,6 +137,8 @@ fn add_symbols(term: Term, binders: Size, edit open: OpenBinders, edit symbols: 
 }
 
 fn OpenBinders.enter(edit self, hint: Text?) {
+  claim @hints.names == old @hints.names + [hint] and @rivals == old @rivals + [[]]
+
   if hint is some(name) and name.ends_with("'") { @has_met_prime = true }
   @hints.push(hint)
   @rivals.push([])
@@ -101,11 +146,26 @@ fn OpenBinders.enter(edit self, hint: Text?) {
 
 // Returns the innermost binder's rivals.
 fn OpenBinders.leave(edit self) -> List<Text> {
+  proved require not @rivals.is_empty()
+  claim @hints.names == (old @hints.names)[..@rivals.size] and old @rivals == @rivals + [result]
+
   @hints.pop()
   @rivals.remove(@rivals.size - 1)
 }
 
 fn OpenBinders.note_use(edit self, variable: Int) {
+  proved require 0 <= variable < @rivals.size
+  claim @hints.names == old @hints.names
+  claim every other in 0..@rivals.size {
+    every name: Text {
+      @rivals[other].has(name)
+        == ((old @rivals)[other].has(name)
+          or (other == variable
+            and is_primed(name, @hints.names[variable])
+            and is_inside(name, variable, @hints.names)))
+    }
+  }
+
   if not @has_met_prime { return }
   hint = @hints.names[variable] else return
   for name in primed(hint) {
