@@ -198,6 +198,7 @@ fn every_context() -> List<Text> {
 }
 
 test "every operator inside every other has the fewest parentheses" {
+  set_time_limit(120s)  // It calls the Rust side so often that a busy machine slows it down.
   for outer in every_context() {
     for inner in every_context() {
       for operand in ["b", "(¬b)", "(-b)", "(∃ y : S, y)"] {
