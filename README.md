@@ -1,8 +1,9 @@
 # theorems
 
 Prints an archive of nameless theorems as a readable catalog. It keeps the authors' names where it
-can, chooses conventional letters for the rest, and writes as few parentheses as possible. The
-group's older Rust encoder, in legacy/, checks each statement before it's printed.
+can, puts a prime on one that clashes, chooses conventional letters for the rest, and writes as few
+parentheses as possible. The group's older Rust encoder, in legacy/, checks each statement before
+it's printed.
 
 Build it with `stet build`, which needs cargo. Keep tmp/main.foreign beside the program.
 
@@ -21,6 +22,11 @@ In this archive, the hints would give `∀ x, ∃ x, x < x` and `∃ e, e < e`:
     unbounded: ∀ x : Real, ∃ x' : Real, x < x'
     above_e: ∃ e' : Real, e < e'
 
+A hint that clashes gets the fewest primes that can be used, up to three, so `a'` becomes `a''`. A
+primed name can't be used if an enclosing binder has it, if it would hide a constant that's needed,
+or if it would make an inner binder give up its own hint. If none of the three can be used, the
+variable is named from its sort, as one with no hint is.
+
 `catalog` exits with 1 if it left a theorem out, and says why on standard error. That happens when a
 variable has no binder, or a statement is over 4,096 levels deep, or expands to over a million
 symbols, which `--max-symbols N` changes. A symbol is one of the archive's nodes, and a shared one
@@ -34,7 +40,7 @@ Only LF or CR LF ends a line. A carriage return (CR) anywhere else makes its lin
 a comment, and the first one is reported ahead of any other malformed line.
 
 ## Your own letters
-`catalog ARCHIVE --letters FILE` takes made-up names from a file such as demo/house.letters:
+`catalog ARCHIVE --letters FILE` takes each sort's letters from a file such as demo/house.letters:
 
     G H K : Group
     a b c : carrier _
@@ -61,10 +67,15 @@ matter.
 | A name | That constant, and never a variable. | 1 |
 | A numeral, an operator or an application | Itself. | 1 |
 
-A variable with no hint, or whose hint clashes, takes its name from the closest entry that matches
-its sort. That's the one whose pattern counts the most, and a tie goes to the earlier line. It gets
-the entry's first name that no enclosing binder has, and that's no constant or hint in the
+A variable with no hint, or whose primes have run out, takes its name from the closest entry that
+matches its sort. That's the one whose pattern counts the most, and a tie goes to the earlier line.
+It gets the entry's first name that no enclosing binder has, and that's no constant or hint in the
 statement, or else the first name with a number. If no entry matches, the built-in letters apply.
+
+A primed hint comes ahead of any entry. But an entry's name may end in a prime, so an enclosing
+binder may have the primed name that a variable would have had without the file. That variable then
+also passes over any primed name that's a constant or a hint in the statement, so that the file
+can't change which variables are listed together.
 
 A letters file that can't be read or has a malformed line is refused as an archive is, and ahead of
 it. Either file may be `-` for standard input, but not both.
@@ -115,13 +126,17 @@ every kind of file, blank lines and lines that begin with `#` are skipped.
 - No name hides a variable or a constant that's needed in its scope: each name in the line, read as
   its innermost binder or else as a constant, stands for just what was stored there.
 - A variable's name in the line is its hint in the archive, unless the binder's body couldn't be
-  written at all under that name, given the names outside it. A made-up name is never one that a
-  binder in its body has as its hint.
-- Where any entry of the letters file matches a variable's sort, a name that's made up for it is the
-  closest entry's first free name, or if none is free, that entry's first name with a number.
-  Reading the entries from the file's text is only tested.
+  written at all under that name, given the names outside it. Any other name is made up, and is
+  never the hint of an inner binder whose body needs the variable.
+- A hint that clashes gets the fewest primes that can be used, and the variable has another kind of
+  name only if none of the three can be. If the letters file has a name that ends in a prime, a
+  primed name that's a constant or a hint in the statement may be passed over too.
+- A made-up name that isn't a primed hint is no constant or hint in the statement. Where any entry
+  of the letters file matches the variable's sort, it's the closest entry's first free name, or if
+  none is free, that entry's first name with a number. Reading the entries from the file's text is
+  only tested.
 - A theorem's lines under any two letters files, or under one and none, differ only in made-up
-  names. They have the same hints, lists and parentheses.
+  names, which include primed hints. They have the same hints, lists and parentheses.
 - The line follows the grammar in src/grammar.stet, and no other way of putting parentheses around
   the same symbols has fewer. That takes as given which variables are listed together.
 - No list of variables in the line has a name twice.
@@ -153,13 +168,13 @@ proof, that shows that a line can be read in only one way.
   words, parsing the options, and opening the files that they name.
 - That a pattern is read as it's written. Its operators are compared with how the encoder groups
   them.
-- The built-in letters, which number a name gets, and that variables are listed together wherever
-  they should be.
+- The built-in letters, which number a name gets, that a primed hint uses up no number, and that
+  variables are listed together wherever they should be.
 - That 4,096 levels fit on the stack, and that the limits keep a line to 150 bytes for each symbol
   that's allowed.
 
 100,000 short theorems take about 2 seconds, and a statement of a million symbols usually under
-one. The slowest one tried, 128 lists of 3,900 variables with long hints, takes 4 seconds.
+one. The slowest ones tried, with 100 MB of names, take about a second and a half.
 
 A letters file of 1,000 entries makes 100,000 short theorems about a fifth slower, since only the
 entries that resemble a sort are tried. The slowest files tried were built to defeat that. With 256
