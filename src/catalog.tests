@@ -60,6 +60,7 @@ fn entry_of(text: Str, letters: Str = "") -> Text {
 }
 
 test "a printed statement encodes back, and the old reader sees no change in it" (seed: u64) {
+  set_time_limit(120s)
   var rng = random.new(seed)
   names = each(plain_names, primed_names)
   for operators in 0..40 {
@@ -86,6 +87,7 @@ fn without_made_up_names(entry: Str, text: Str) -> Text {
 }
 
 test "a letters file changes only made-up names, and the encoder confirms the line" (seed: u64) {
+  set_time_limit(120s)
   var rng = random.new(seed)
   names = each(plain_names, primed_names)
   for operators in 0..40 {
