@@ -7,6 +7,11 @@ import time
 
 DEEPEST = 4096
 
+# The program and its Rust half take turns. On separate cores, waking each other can take ten times
+# as long as the work, and swamp the times that are compared here.
+if hasattr(os, "sched_setaffinity"):
+    os.sched_setaffinity(0, {min(os.sched_getaffinity(0))})
+
 
 def run(label, command, text, *options):
     start = time.monotonic()

@@ -5,6 +5,11 @@ import string
 import subprocess
 import time
 
+# The program and its Rust half take turns. On separate cores, waking each other can take ten times
+# as long as the work, and swamp the times that are compared here.
+if hasattr(os, "sched_setaffinity"):
+    os.sched_setaffinity(0, {max(os.sched_getaffinity(0))})
+
 
 def encoded(source):
     command = [os.environ["PROGRAM"], "encode", "-"]
