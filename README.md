@@ -121,55 +121,69 @@ every kind of file, blank lines and lines that begin with `#` are skipped.
 | `theorem add_comm 7` | A theorem and its statement. |
 
 ## What's proved, checked and tested
-**Proved,** for any archive that `catalog` accepts, from the file's text to the printed line:
-- Reading skips no theorem, and takes each node and hint as it's written. Expanding changes nothing.
-- No name hides a variable or a constant that's needed in its scope: each name in the line, read as
-  its innermost binder or else as a constant, stands for just what was stored there.
-- A variable's name in the line is its hint in the archive, unless the binder's body couldn't be
-  written at all under that name, given the names outside it. Any other name is made up, and is
-  never the hint of an inner binder whose body needs the variable.
-- A hint that clashes gets the fewest primes that can be used, and the variable has another kind of
-  name only if none of the three can be. If the letters file has a name that ends in a prime, a
-  primed name that's a constant or a hint in the statement may be passed over too.
-- A made-up name that isn't a primed hint is no constant or hint in the statement. Where any entry
-  of the letters file matches the variable's sort, it's the closest entry's first free name, or if
-  none is free, that entry's first name with a number. Reading the entries from the file's text is
-  only tested.
-- A theorem's lines under any two letters files, or under one and none, differ only in made-up
-  names, which include primed hints. They have the same hints, lists and parentheses.
-- The line follows the grammar in src/grammar.stet, and no other way of putting parentheses around
-  the same symbols has fewer. That takes as given which variables are listed together.
-- No list of variables in the line has a name twice.
-- Each theorem is either printed or reported, in order, and `catalog` doesn't exit with 0 unless all
-  were printed. No line is printed unless the encoder's check passed.
+A variable's *hint* is the name that its author gave it. Any other name that it's printed with is
+*made up*, including a primed hint.
+
+**Proved,** for any archive that `catalog` accepts, from the file's text to the printed line.
+
+About names:
+- Each name stands for the variable or the constant that was stored in its place, so none hides
+  another that's needed.
+- A variable keeps its hint, unless that would hide a constant or an outer variable that's needed.
+  A made-up name never costs an inner variable its hint.
+- A hint that clashes gets the fewest primes that can be used. The variable is named from its sort
+  only if none of the three primed names can be. There's one exception: if the letters file has a
+  name that ends in a prime, a primed name may also be skipped for being a constant or a hint
+  anywhere in the statement.
+- A name that comes from a sort is *free*: it's no constant or hint in the statement, and no
+  enclosing binder has it. A primed hint may be a constant or a hint elsewhere in the statement.
+- If any entry of the letters file matches that sort, the name is the closest entry's first free
+  one. If none is free, it's that entry's first name with a number.
+- A letters file changes nothing in a line but made-up names. The kept hints, the lists of variables
+  and the parentheses stay the same.
+
+About the rest of the line:
+- It has the structure that the archive's text gives, with each shared part written out.
+- It follows the grammar in src/grammar.stet, with the fewest parentheses that it could have, given
+  which variables are listed together.
+- No list of variables has a name twice.
+
+About the whole catalog:
+- Each theorem in the file is either printed or reported, in order. `catalog` doesn't exit with 0
+  unless all were printed.
 - A theorem is left out just when it has a variable with no binder, is too deep, has too many
-  symbols or bytes, or fails that check. The report is for that theorem, and its reason is true of
-  it. Of those reasons, only the check could depend on a letters file.
-- Expanding, naming and printing always end, and never panic, so one theorem can't lose the rest.
-  That doesn't cover running out of stack or memory, a letter's number passing 2^63, or a crash on
-  the Rust side.
+  symbols or bytes, or fails the encoder's check, which is described below. Only that check could
+  depend on a letters file.
+- The reason that's chosen for a report is true of its theorem. Putting the theorem's name and that
+  reason into words is only tested.
+- Making a theorem's line always ends and never panics, so one theorem can't lose the rest. That
+  doesn't cover running out of stack or memory, a letter's number passing 2^63, or a crash in the
+  Rust code.
 
-**Proved** for both commands: no text with a stray CR is ever read as theorems or as entries. The
-search for one gives the line of the first, and finds nothing in a file that has none.
+**Proved** for both commands: a file with a stray CR is never read as theorems or as entries. The
+search for stray CRs finds the line of the first one, and finds nothing in a file that has none.
 
-**Checked on every run,** by the Rust side, from its own reading of the archive: each printed line
-encodes back to its theorem's name and structure, and each variable has its hint, unless its body
-needs a constant of that name or an outer variable that kept the same hint. It's this check, and no
-proof, that shows that a line can be read in only one way.
+**Checked on every run,** by the Rust encoder, which reads the archive for itself. It's proved that
+no line is printed unless it passed this check:
+- The line encodes back to its theorem's name and structure. No proof says that a line can be read
+  in only one way, so that rests on this check.
+- Each variable has its hint, unless its scope needs a constant of that name, or an outer variable
+  that kept the same hint.
 
 **Only tested:**
-- The Rust code, including `encode`, and that its check accepts every line that it should,
-  with or without a letters file.
-- That the table of operators above is the one in use. The tests read it from this file, and compare
-  it with the table that the printer and its proof share, and separately with how the encoder groups
-  every pair of operators. Random statements show that src/grammar.stet allows just what the encoder
-  does.
-- Which archives and letters files are accepted or refused, which fault is reported and in what
-  words, parsing the options, and opening the files that they name.
-- That a pattern is read as it's written. Its operators are compared with how the encoder groups
-  them.
-- The built-in letters, which number a name gets, that a primed hint uses up no number, and that
-  variables are listed together wherever they should be.
+- The Rust code, including `encode`, and that its check accepts every line that it should, with or
+  without a letters file.
+- That the operators are those of the table above. The tests read it from this file, and compare it
+  both with the printer's table, which the proofs use too, and with how the encoder groups every
+  pair of operators.
+- That src/grammar.stet allows just what the encoder does, on random statements.
+- Which archives and letters files are accepted, and which fault is reported in one that's refused.
+- The words of each message, and the exit codes, apart from the rule about 0 above.
+- Reading the options, the default of a million symbols, and opening the files.
+- That a letters file's entries are read as they're written, and that a pattern's operators group as
+  the encoder's do.
+- The built-in letters, which number a name gets, and that a primed hint uses up no number.
+- That variables are listed together wherever they should be.
 - That 4,096 levels fit on the stack, and that the limits keep a line to 150 bytes for each symbol
   that's allowed.
 
