@@ -19,6 +19,23 @@ test "encode writes an archive, or says which line is wrong" with scenarios {
   })
 }
 
+const numeral_applied = "a numeral can only be applied if it's in parentheses, as in '(2) x'"
+
+test "a number that would be stored as something else is refused" with scenarios {
+  (source, message) = each(
+    ("fine: Matrix 2 2 = M\nmillion: ∀ n : Nat, n < 1 000 000\n", "2: {numeral_applied}"),
+    ("double: 2(x + 1) = y\n", "1: {numeral_applied}"),
+    (
+      "fine: near x1 y2z 5\n\nsmall: ∀ x : Real, near x 1e-5\n",
+      "3: '1e' is neither a numeral nor a name",
+    ),
+  )
+  with_tool(() => {
+    write_file("bounds.txt", source)
+    expect run_command("encode bounds.txt") == refusal("bounds.txt:{message}")
+  })
+}
+
 test "a file that can't be read is refused" with scenarios {
   with_tool(() => {
     write_file("binary", [0xff])
@@ -215,6 +232,26 @@ test "a letters file names the group's own sorts" with scenarios {
         "transpose: ∀ n : Nat, ∀ A : Matrix n n, ∀ i j : Fin n, tr A i j = A j i",
         "fermat: ∀ n m k l : Nat, ∀ h : l > 2, n ^ l + m ^ l ≠ k ^ l",
         "built_in: ∀ x : Real, ∀ p p1 : Point, near x p p1",
+      ]
+  })
+}
+
+test "a numeral that's applied has parentheses, and one that's an argument has none"
+    with scenarios {
+  with_tool(() => {
+    expect lettered("u : (2) _\n", [
+      "million: ∀ n : Nat, n < ((1) 000) 000",
+      "double: ∀ x : Real, (2)(x + 1) = ((2) x) + (2)",
+      "arguments: Matrix (2) (2) = Fin (2 * n) 3",
+      "limit: gcd n 1 000",
+      "pattern: ∀ _0 : (2) S, R _0",
+    ])
+      == [
+        "million: ∀ n : Nat, n < (1) 000 000",
+        "double: ∀ x : Real, (2) (x + 1) = (2) x + 2",
+        "arguments: Matrix 2 2 = Fin (2 * n) 3",
+        "limit: gcd n 1 000",
+        "pattern: ∀ u : (2) S, R u",
       ]
   })
 }

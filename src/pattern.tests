@@ -35,6 +35,10 @@ test "a malformed pattern is refused" {
     ("Nat # counts", "expected an operator, not '#'"),
     ("Fin\u{a0}2", "expected an operator, not '\u{a0}'"),
     ("_ < _ ≤ _", "'≤' after '<' needs parentheses"),
+    ("Fin 0x1F", "'0x1F' is neither a numeral nor a name"),
+    ("Fin 2_", "'2_' is neither a numeral nor a name"),
+    ("_ < 1 000", "a numeral can only be applied if it's in parentheses, as in '(2) x'"),
+    ("Fin (2(_ + 1))", "a numeral can only be applied if it's in parentheses, as in '(2) x'"),
   )
   expect parse(text) fails Malformed { message }
 }
