@@ -55,11 +55,16 @@ pub spec fn is_grammatical(written: Written) -> Bool {
       and holds_together(left, operator, :left)
       and holds_together(right, operator, :right)
       and not takes_in(left, operator.level)
-      and (operator != :apply or right is :name(_) | :numeral(_) | :enclosed(_))
+      and (operator != :apply or can_apply(left, right))
     :binder(kind, _, sort, body, is_listed) => is_grammatical(sort)
       and is_grammatical(body)
       and (not is_listed or can_list(kind, sort, body))
   }
+}
+
+// A bare numeral with something after it would be taken for a longer number, or for a product.
+pub spec fn can_apply(function: Written, argument: Written) -> Bool {
+  function is not :numeral(_) and argument is :name(_) | :numeral(_) | :enclosed(_)
 }
 
 // Whether an operand on this `side` of an operator is grouped before that operator is.

@@ -53,10 +53,16 @@ fn exactly(term: Term) -> Pattern {
   }
 }
 
+fn as_statement(text: Str) -> Pattern? {
+  exactly(term_of(text)) catch _ { none }
+}
+
+fn as_pattern(text: Str) -> Pattern? {
+  parse(text) catch _ { none }
+}
+
 fn expect_same_as_encoder(text: Str) {
-  encoded: Pattern? = exactly(term_of(text)) catch _ { none }
-  parsed: Pattern? = parse(text) catch _ { none }
-  expect (text, parsed) == (text, encoded)
+  expect (text, as_pattern(text)) == (text, as_statement(text))
 }
 
 test "every pair of operators groups as it does for the encoder" {
@@ -108,4 +114,39 @@ fn random_text(edit rng: random.Rng, operators: Int) -> Text {
 test "a text with no `_` or binder is read or refused just as the encoder does" (seed: u64) {
   var rng = random.new(seed)
   for round in 0..60 { expect_same_as_encoder(random_text(edit rng, round % 10)) }
+}
+
+// Returns every text of up to `size` of these characters.
+fn short_texts(characters: Str, size: Int) -> List<Text> {
+  if size == 0 { return [""] }
+  var texts: List<Text> = [""]
+  for shorter in short_texts(characters, size - 1) {
+    for c in characters.chars { texts.push("{shorter}{c}") }
+  }
+
+  texts
+}
+
+fn words_in(pattern: Pattern) -> List<Text> {
+  match pattern {
+    :anything => ["_"]
+    :constant(word) | :numeral(word) => [word]
+    :variable(inner) | :prefix(_, inner) => words_in(inner)
+    :infix(_, left, right) => words_in(left) + words_in(right)
+  }
+}
+
+// A word is what a person sees as one: all that lies between spaces, signs and parentheses.
+test "each word is read whole, and spaces between words and signs change nothing" {
+  for text in short_texts("1eα_' -()", 4) {
+    var spaced = text
+    for sign in ["-", "(", ")"] { spaced = spaced.replace(sign, " {sign} ") }
+    words = spaced.words().map(word => "{word}").filter(word => word is not "-" | "(" | ")")
+    for read in [as_statement(text), as_pattern(text)] {
+      if read is some(pattern) { expect (text, words_in(pattern)) == (text, words) }
+    }
+
+    expect (text, as_statement(text)) == (text, as_statement(spaced))
+    expect (text, as_pattern(text)) == (text, as_pattern(spaced))
+  }
 }
