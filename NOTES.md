@@ -28,6 +28,8 @@
 12. A variable whose hint clashes is printed as that hint with one to three primes added, unless
     none of those names can be used.
 13. Primes are added only to a hint that clashes, and make no difference to a statement with none.
+14. A word that I write in a statement or a pattern is never read as two, and a numeral is a
+    function only if I put it in parentheses.
 
 ## Other rules
 - The syntax of statements, the layout of archives and the three limits on a statement are those in

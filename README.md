@@ -107,6 +107,12 @@ function's argument. A sort is any expression, and `∀ x y : S, b` is short for
 `∀ x : S, ∀ y : S, b` if S has no binder in it. `catalog` never puts a name in one list twice,
 though `encode` accepts that.
 
+A numeral is a run of digits. In a statement or a pattern, it's malformed if a letter or `_` comes
+directly after it, as in `1e-5`, `0x1F` or `2n`. It needs parentheses to be the function of an
+application, so `1 000 000` and `2(x + 1)` are malformed too. If you mean that, write `(2) x`, as
+`catalog` does. An argument needs none, as in `Matrix 2 2`, so a space inside one isn't caught:
+`gcd n 1 000` has three arguments.
+
 ## Archives
 An archive begins with the line `nameless 1`, and ends with `end`. Between them are nodes, which are
 numbered from 0, and theorems. Each refers only to earlier nodes, as in demo/clashes.archive. In
@@ -177,7 +183,8 @@ no line is printed unless it passed this check:
   both with the printer's table, which the proofs use too, and with how the encoder groups every
   pair of operators.
 - That src/grammar.stet allows just what the encoder does, on random statements.
-- Which archives and letters files are accepted, and which fault is reported in one that's refused.
+- Which source files, archives and letters files are accepted, and which fault is reported in one
+  that's refused.
 - The words of each message, and the exit codes, apart from the rule about 0 above.
 - Reading the options, the default of a million symbols, and opening the files.
 - That a letters file's entries are read as they're written, and that a pattern's operators group as

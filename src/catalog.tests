@@ -203,7 +203,7 @@ test "every operator inside every other has the fewest parentheses" {
   set_time_limit(120s)  // It calls the Rust side so often that a busy machine slows it down.
   for outer in every_context() {
     for inner in every_context() {
-      for operand in ["b", "(¬b)", "(-b)", "(∃ y : S, y)"] {
+      for operand in ["b", "(2)", "(¬b)", "(-b)", "(∃ y : S, y)"] {
         statement = outer.replace("?", "({inner.replace("?", operand)})")
         expect_fewest_parentheses(Legacy.encode("t: {statement}"))
       }

@@ -134,7 +134,8 @@ fn random_expression(edit rng: random.Rng, depth: Int, special: [Text]) -> Text 
   first = random_expression(edit rng, depth - 1, special)
   if roll == 5 { return "(-{first})" }
   second = random_expression(edit rng, depth - 1, special)
-  if roll == 6 { "({first} - {second})" } else { "({first} {second})" }
+  if roll == 6 { return "({first} - {second})" }
+  if first == "2" { "((2) {second})" } else { "({first} {second})" }
 }
 
 // The plain way, which tries every entry.

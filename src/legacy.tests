@@ -67,6 +67,10 @@ test "a line that doesn't parse is refused" {
     ("t: ∀ : S, a", "expected a variable's name, not ':'"),
     ("t: ∀ x, a", "expected ':', not ','"),
     ("t: ∀ x : S", "expected ',' before the end of the line"),
+    ("t: f 1e5", "'1e5' is neither a numeral nor a name"),
+    ("t: ∀ _n : S, f 2_n", "'2_n' is neither a numeral nor a name"),
+    ("t: 2π", "'2π' is neither a numeral nor a name"),
+    ("t: f (-2 x)", "a numeral can only be applied if it's in parentheses, as in '(2) x'"),
     ("t: _0", "nothing introduces _0"),
     ("t: ∀ x y : F (∀ z : S, z), x", "variables can't share a sort that has a binder in it"),
   )
@@ -83,6 +87,10 @@ test "the old reader numbers the variables, and the encoder reads that back" {
   archive = Legacy.encode("t: ∀ A : Set Nat, ∃ n : Nat, ¬n ∈ A ∧ f n = 1 + -2")
   expect Legacy.numbered_catalog(archive) == ugly
   expect Legacy.numbered_catalog(Legacy.encode(ugly)) == ugly
+}
+
+test "the old reader puts a numeral that's applied in parentheses" {
+  expect Legacy.numbered_catalog(Legacy.encode("t: (2) 3 4")) == "t: ((2) 3) 4\n"
 }
 
 test "the old reader refuses a damaged archive" {

@@ -87,17 +87,19 @@ pub fn parse(text: Str) -> Pattern {
   pattern
 }
 
-// A token is a numeral, a run of the characters that names have, or any one other character.
+// A token is a run of the characters that names and numerals have, or any one other character.
 fn split_into_tokens(text: Str) -> List<Text> {
   var input = scan.new(text), tokens = List<Text>()
   while input.peek() is some(first) {
-    token: Text = if first.is_digit() {
-      input.eat_chars_while(c => c.is_digit())
-    } else if can_continue_name(first) {
+    token: Text = if can_continue_name(first) {
       input.eat_chars_while(can_continue_name)
     } else {
       _ = input.next()
       "{first}"
+    }
+
+    if first.is_digit() and not is_numeral(token) {
+      fail Malformed { message: "'{token}' is neither a numeral nor a name" }
     }
 
     if not token.trim().is_empty() { tokens.push(token) }
@@ -117,7 +119,15 @@ fn Parser.unexpected(self, wanted: Str) -> Malformed {
 
 // Reads as far as the first operator whose level is below `lowest`.
 fn Parser.expression(edit self, lowest: Int) -> Pattern {
+  is_bare_numeral = @peek() is some(token) and is_numeral(token)
+  is_argument = lowest > Infix.apply.level
   var pattern = @operand()
+  if is_bare_numeral and not is_argument and @next_operator() is some(:apply) {
+    fail Malformed {
+      message: "a numeral can only be applied if it's in parentheses, as in '(2) x'",
+    }
+  }
+
   while @next_operator() is some(operator) and operator.level >= lowest {
     if operator != :apply { @at += 1 }
     right = @expression(operator.level + if operator.grouping == :right { 0 } else { 1 })

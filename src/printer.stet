@@ -32,11 +32,14 @@ pub fn print(statement: Named) -> Text {
 }
 
 // A prefix operator or a binder can begin any operand but an argument. It only needs parentheses to
-// keep it from taking in what comes after it, as in `p ∧ (∀ x : S, q) ∨ r`.
+// keep it from taking in what comes after it, as in `p ∧ (∀ x : S, q) ∨ r`. A numeral only needs
+// them as a function, as in `(2) x`.
 fn needs_parentheses(named: Named, place: Place) -> Bool {
   is_argument = place.lowest > Infix.apply.level
+  is_function = place.lowest == Infix.apply.level and place.next == Infix.apply.level
   match named {
-    :name(_) | :numeral(_) => false
+    :name(_) => false
+    :numeral(_) => is_function
     :infix(operator, _, _) => operator.level < place.lowest
     :prefix(operator, _) => is_argument or (place.next is some(next) and next > operator.level)
     :binder(_, _, _, _) => is_argument or place.next is not none

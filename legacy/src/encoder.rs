@@ -18,7 +18,7 @@ pub fn encode(source: &str) -> Result<Archive, Error> {
 
 /// Stores a line's nodes, and returns the theorem's name and its statement.
 pub fn encode_line(line: &str, archive: &mut Archive) -> Result<(String, Id), String> {
-    let tokens = tokens(line);
+    let tokens = tokens(line)?;
     let name = match tokens[..] {
         [Token::Name(name), Token::Symbol(':'), ..] if !name.starts_with('_') => name,
         _ => return Err("expected a theorem's name and a colon".into()),
@@ -74,12 +74,11 @@ impl<'a> Parser<'a> {
         let mut value = self.operand()?;
         loop {
             let token = self.next();
-            let infix = match token {
-                Token::Name(_) | Token::Numeral(_) | Token::Symbol('(') => {
-                    self.at -= 1;
-                    Some(&APPLY)
-                }
-                _ => OPERATORS.iter().find(|op| op.is_infix() && token == Token::Symbol(op.symbol)),
+            let infix = if token.begins_argument() {
+                self.at -= 1;
+                Some(&APPLY)
+            } else {
+                OPERATORS.iter().find(|op| op.is_infix() && token == Token::Symbol(op.symbol))
             };
             value = self.finish_before(infix, value)?;
             if let Some(op) = infix {
@@ -106,9 +105,7 @@ impl<'a> Parser<'a> {
         loop {
             match self.next() {
                 Token::Name(name) => return self.resolve(name),
-                Token::Numeral(digits) => {
-                    return Ok(self.archive.share(Node::Numeral(digits.into())));
-                }
+                Token::Numeral(digits) => return self.numeral(digits),
                 Token::Symbol('(') => self.waiting.push(Waiting::Parenthesis),
                 token => {
                     let op = OPERATORS
@@ -122,6 +119,16 @@ impl<'a> Parser<'a> {
                 }
             }
         }
+    }
+
+    fn numeral(&mut self, digits: &str) -> Result<Id, String> {
+        let is_argument = matches!(self.waiting.last(), Some(&Waiting::Infix(&APPLY, _)));
+        if !is_argument && self.tokens[self.at].begins_argument() {
+            return Err(
+                "a numeral can only be applied if it's in parentheses, as in '(2) x'".into()
+            );
+        }
+        Ok(self.archive.share(Node::Numeral(digits.into())))
     }
 
     fn resolve(&mut self, name: &str) -> Result<Id, String> {

@@ -1,4 +1,5 @@
-//! Reads statements back with numbered names, and parentheses around every compound operand.
+//! Reads statements back with numbered names, and parentheses around every compound operand and
+//! every numeral that's applied.
 
 use crate::archive::{Archive, Id, Node};
 use crate::syntax::APPLY;
@@ -38,6 +39,12 @@ fn statement(archive: &Archive, root: Id) -> String {
                 Node::Variable(_) => vec![Write("_?".into())],
                 Node::Constant(ref word) | Node::Numeral(ref word) => vec![Write(word.clone())],
                 Node::Prefix(op, operand) => vec![Write(op.symbol.into()), Operand(operand, depth)],
+                Node::Infix(&APPLY, left, right)
+                    if matches!(archive.nodes[left], Node::Numeral(_)) =>
+                {
+                    let (open, close) = (Write("(".into()), Write(") ".into()));
+                    vec![open, Bare(left, depth), close, Operand(right, depth)]
+                }
                 Node::Infix(op, left, right) => {
                     let gap = if *op == APPLY { " ".into() } else { format!(" {} ", op.symbol) };
                     vec![Operand(left, depth), Write(gap), Operand(right, depth)]

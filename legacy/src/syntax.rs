@@ -72,6 +72,10 @@ pub enum Token<'a> {
 }
 
 impl Token<'_> {
+    pub fn begins_argument(self) -> bool {
+        matches!(self, Token::Name(_) | Token::Numeral(_) | Token::Symbol('('))
+    }
+
     pub fn unexpected(self, wanted: &str) -> String {
         match self {
             Token::Name(text) | Token::Numeral(text) => format!("expected {wanted}, not '{text}'"),
@@ -90,16 +94,19 @@ fn continues_name(c: char) -> bool {
 }
 
 /// Splits a line into tokens, of which the last is `End`.
-pub fn tokens(line: &str) -> Vec<Token<'_>> {
+pub fn tokens(line: &str) -> Result<Vec<Token<'_>>, String> {
     let mut tokens = Vec::new();
     let mut rest = line.trim_ascii_start();
     while let Some(first) = rest.chars().next() {
-        let run = |keeps: fn(char) -> bool| &rest[..rest.find(|c| !keeps(c)).unwrap_or(rest.len())];
+        let word = || &rest[..rest.find(|c| !continues_name(c)).unwrap_or(rest.len())];
         let (token, size) = if starts_name(first) {
-            let name = run(continues_name);
+            let name = word();
             (Token::Name(name), name.len())
         } else if first.is_ascii_digit() {
-            let digits = run(|c| c.is_ascii_digit());
+            let digits = word();
+            if !digits.bytes().all(|byte| byte.is_ascii_digit()) {
+                return Err(format!("'{digits}' is neither a numeral nor a name"));
+            }
             (Token::Numeral(digits), digits.len())
         } else {
             (Token::Symbol(first), first.len_utf8())
@@ -108,5 +115,5 @@ pub fn tokens(line: &str) -> Vec<Token<'_>> {
         rest = rest[size..].trim_ascii_start();
     }
     tokens.push(Token::End);
-    tokens
+    Ok(tokens)
 }

@@ -83,8 +83,10 @@ spec fn right_of(operator: Infix, next: Int?) -> Place {
 
 spec fn is_misplaced(written: Written, place: Place) -> Bool {
   is_argument = place.lowest > Infix.apply.level
+  is_function = place.lowest == Infix.apply.level and place.next == Infix.apply.level
   match written {
-    :name(_) | :numeral(_) | :enclosed(_) => false
+    :name(_) | :enclosed(_) => false
+    :numeral(_) => is_function
     :infix(operator, _, _) => operator.level < place.lowest
     :prefix(operator, _) => is_argument or (place.next is some(next) and next > operator.level)
     :binder(_, _, _, _, _) => is_argument or place.next is not none
