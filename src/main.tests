@@ -36,6 +36,26 @@ test "a number that would be stored as something else is refused" with scenarios
   })
 }
 
+const touching_minuses = "two minus signs can't touch, and a comment is a line that begins with '#'"
+
+test "a comment after `--` is refused, in a statement or a pattern" with scenarios {
+  with_tool(() => {
+    write_file(
+      "lean.txt",
+      """
+        # From Lean -- by hand
+        signs: ∀ i : Int, - -i = 0 - -i
+        comm: ∀ a b : Nat, a + b = b + a -- by symmetry
+        """,
+    )
+    expect run_command("encode lean.txt") == refusal("lean.txt:3: {touching_minuses}")
+
+    write_file("house.letters", "G H : Group\na b : carrier _ -- elements\n")
+    expect run_command("catalog - --letters house.letters", input: mixed)
+      == refusal("house.letters:2: {touching_minuses}")
+  })
+}
+
 test "a file that can't be read is refused" with scenarios {
   with_tool(() => {
     write_file("binary", [0xff])
@@ -252,6 +272,23 @@ test "a numeral that's applied has parentheses, and one that's an argument has n
         "arguments: Matrix 2 2 = Fin (2 * n) 3",
         "limit: gcd n 1 000",
         "pattern: ∀ u : (2) S, R u",
+      ]
+  })
+}
+
+test "a double negative has a space, and no parentheses" with scenarios {
+  with_tool(() => {
+    expect lettered("# Not 1e-5 -- but a comment may say anything\nv : - -_\n", [
+      "signs: ∀ i j : Int, -(-i) - (-j) = i - (-(-(-j)))",
+      "power: -((-x) ^ 2) ≤ 0",
+      "negations: ¬(¬(-(¬(-x))))",
+      "pattern: ∀ _0 : -(-S), R _0",
+    ])
+      == [
+        "signs: ∀ i j : Int, - -i - -j = i - - - -j",
+        "power: -(-x) ^ 2 ≤ 0",
+        "negations: ¬¬-¬-x",
+        "pattern: ∀ v : - -S, R v",
       ]
   })
 }
