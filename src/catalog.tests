@@ -129,6 +129,9 @@ test "the limit on symbols bounds a line's size, whichever words are long" (seed
   }
 }
 
+// Taking the parentheses out of `-(-x)` leaves `--x`. That's refused, but not for lack of them.
+fn with_minuses_apart(text: Str) -> Text { text.replace("--", "- -").replace("--", "- -") }
+
 // Returns the text once for each choice of which pairs of parentheses to keep.
 fn every_bracketing(text: Str) -> List<Text> {
   var versions = List<Text>()
@@ -147,7 +150,7 @@ fn every_bracketing(text: Str) -> List<Text> {
       if is_kept { version.push_char(c) }
     }
 
-    versions.push(version)
+    versions.push(with_minuses_apart(version))
   }
 
   versions
@@ -184,7 +187,7 @@ test "a long statement needs every pair of parentheses that it has" (seed: u64) 
     if byte != ')' { continue }
     start = open.pop() else panic("the parentheses are balanced")
     without = "{entry[..start]}{entry[start + 1..at]}{entry[at + 1..]}"
-    expect checker.compare(0, without) == :different
+    expect checker.compare(0, with_minuses_apart(without)) == :different
   }
 }
 

@@ -15,10 +15,12 @@ pub type Written =
   | infix(Infix, Written, Written)
   | binder(kind: Binder, name: Text, sort: Written, body: Written, is_listed: Bool)
 
+// Two minus signs never touch, since they'd look like the start of a comment.
 pub spec fn spelling(written: Written) -> [u8] {
   match written {
     :name(word) | :numeral(word) => word.bytes
     :enclosed(inner) => "(".bytes + spelling(inner) + ")".bytes
+    :prefix(:negative, operand) if operand is :prefix(:negative, _) => "- ".bytes + spelling(operand)
     :prefix(operator, operand) => operator.symbol.bytes + spelling(operand)
     :infix(operator, left, right) => spelling(left) + operator.symbol.bytes + spelling(right)
     :binder(kind, _, _, _, _) => kind.symbol.bytes + spelling_after_symbol(written)

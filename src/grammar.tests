@@ -8,6 +8,8 @@ fn text_of(written: Written, is_explicit: Bool) -> Text {
   text = match written {
     :name(word) | :numeral(word) => word
     :enclosed(inner) => "({text_of(inner, is_explicit)})"
+    :prefix(:negative, operand) if operand is :prefix(:negative, _) =>
+      "- {text_of(operand, is_explicit)}"
     :prefix(operator, operand) => "{operator.symbol}{text_of(operand, is_explicit)}"
     :infix(operator, left, right) =>
       "{text_of(left, is_explicit)}{operator.symbol}{text_of(right, is_explicit)}"
@@ -56,6 +58,7 @@ test "the grammar allows just what the encoder reads as it was meant" (seed: u64
     is_read = is_read_as_meant(written)
     claim spelling(written) == text.bytes
     claim is_grammatical(written) == is_read
+    claim not (is_grammatical(written) and text.contains("--"))
     claim pair_count(written) == text.count("(")
   }
 }

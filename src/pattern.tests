@@ -1,4 +1,5 @@
 import random
+import ./legacy { BadLine }
 import ./statements { term_of }
 import ./term { Term }
 
@@ -137,7 +138,7 @@ fn words_in(pattern: Pattern) -> List<Text> {
 }
 
 // A word is what a person sees as one: all that lies between spaces, signs and parentheses.
-test "each word is read whole, and spaces between words and signs change nothing" {
+test "each word is read whole, and spaces around a sign only matter between two minuses" {
   for text in short_texts("1eα_' -()", 4) {
     var spaced = text
     for sign in ["-", "(", ")"] { spaced = spaced.replace(sign, " {sign} ") }
@@ -146,7 +147,20 @@ test "each word is read whole, and spaces between words and signs change nothing
       if read is some(pattern) { expect (text, words_in(pattern)) == (text, words) }
     }
 
-    expect (text, as_statement(text)) == (text, as_statement(spaced))
-    expect (text, as_pattern(text)) == (text, as_pattern(spaced))
+    is_refused = text.contains("--")
+    expect (text, as_statement(text))
+      == (text, if is_refused { none } else { as_statement(spaced) })
+    expect (text, as_pattern(text)) == (text, if is_refused { none } else { as_pattern(spaced) })
+  }
+}
+
+test "whatever is around a `--`, the text is refused with advice on comments" (seed: u64) {
+  var rng = random.new(seed)
+  message = "two minus signs can't touch, and a comment is a line that begins with '#'"
+  gap = each("", " ")
+  for round in 0..30 {
+    text = "{random_text(edit rng, round % 5)}{gap}--{gap}{random_text(edit rng, round % 3)}"
+    expect term_of(text) fails BadLine { line: 1, message }
+    expect parse(text) fails Malformed { message }
   }
 }
