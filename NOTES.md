@@ -30,6 +30,7 @@
 13. Primes are added only to a hint that clashes, and make no difference to a statement with none.
 14. A word that I write in a statement or a pattern is never read as two, and a numeral is a
     function only if I put it in parentheses.
+15. Nothing that I write after `--` becomes part of a theorem or a pattern.
 
 ## Other rules
 - The syntax of statements, the layout of archives and the three limits on a statement are those in
@@ -66,6 +67,7 @@
 - Theorems are printed in the archive's order, one to a line however long, even if two share a name.
 - A numeral keeps its digits, so `007` and `7` are different statements.
 - `encode` has no limit on a statement's size or depth. It reads a list's sort once for each name.
+- A statement or a pattern that has `--` is refused for that, ahead of any other fault of syntax.
 - A file that isn't UTF-8 is refused as that, even if it also has a stray carriage return.
 - A form feed or a Unicode line separator doesn't end a line, so a comment goes on past one.
 - A variable's number above 2^56 makes its line malformed, so the whole archive is refused.

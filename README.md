@@ -113,6 +113,10 @@ application, so `1 000 000` and `2(x + 1)` are malformed too. If you mean that, 
 `catalog` does. An argument needs none, as in `Matrix 2 2`, so a space inside one isn't caught:
 `gcd n 1 000` has three arguments.
 
+Two minus signs that touch make a statement or a pattern malformed, since `--` doesn't begin a
+comment here. A comment is a line that begins with `#`, and it may contain `--`. A double negative
+is written `- -i`.
+
 ## Archives
 An archive begins with the line `nameless 1`, and ends with `end`. Between them are nodes, which are
 numbered from 0, and theorems. Each refers only to earlier nodes, as in demo/clashes.archive. In

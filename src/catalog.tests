@@ -33,7 +33,7 @@ test "each reason has its own words, and the theorem after it is still printed" 
   text.add("theorem large 4098\ntheorem c 3\nend\n")
 
   expect not print(archive.parse(text), Checker.open(text), 5000, Conventions())
-  expect Stdout.out == "a: 1\nb: -1\nc: --1\n"
+  expect Stdout.out == "a: 1\nb: -1\nc: - -1\n"
   expect Log.lines == [
     "theorems: loose is left out: it has a variable that nothing introduces",
     "theorems: deep is left out: it's more than 4,096 levels deep",

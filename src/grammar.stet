@@ -20,7 +20,8 @@ pub spec fn spelling(written: Written) -> [u8] {
   match written {
     :name(word) | :numeral(word) => word.bytes
     :enclosed(inner) => "(".bytes + spelling(inner) + ")".bytes
-    :prefix(:negative, operand) if operand is :prefix(:negative, _) => "- ".bytes + spelling(operand)
+    :prefix(:negative, operand) if operand is :prefix(:negative, _) =>
+      "- ".bytes + spelling(operand)
     :prefix(operator, operand) => operator.symbol.bytes + spelling(operand)
     :infix(operator, left, right) => spelling(left) + operator.symbol.bytes + spelling(right)
     :binder(kind, _, _, _, _) => kind.symbol.bytes + spelling_after_symbol(written)

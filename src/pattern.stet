@@ -89,6 +89,12 @@ pub fn parse(text: Str) -> Pattern {
 
 // A token is a run of the characters that names and numerals have, or any one other character.
 fn split_into_tokens(text: Str) -> List<Text> {
+  if text.contains("--") {
+    fail Malformed {
+      message: "two minus signs can't touch, and a comment is a line that begins with '#'",
+    }
+  }
+
   var input = scan.new(text), tokens = List<Text>()
   while input.peek() is some(first) {
     token: Text = if can_continue_name(first) {

@@ -56,6 +56,7 @@ fn write(named: Named, place: Place, edit text: Text) {
     :name(word) | :numeral(word) => text.add(word)
     :prefix(operator, operand) => {
       text.add(operator.symbol)
+      if operator == :negative and operand is :prefix(:negative, _) { text.add(" ") }
       write(operand, Place { lowest: operator.level, next }, edit text)
     }
     :infix(operator, left, right) => {

@@ -136,7 +136,8 @@ test "the encoder lets a binder or a prefix operator begin any operand but an ar
   operators = documented_operators()
   for first in operators {
     for second in operators.filter(op => op.form is not :infix(_)) {
-      encoded = Legacy.encode("t: {first.opening("a")}{second.opening("b")}c") catch _ { "" }
+      line = "t: {first.opening("a")}{second.opening("b")}c".replace("--", "- -")
+      encoded = Legacy.encode(line) catch _ { "" }
       expect (encoded == nested_on_the_right(first, second)) == (first.word != "apply")
     }
   }

@@ -95,6 +95,11 @@ fn continues_name(c: char) -> bool {
 
 /// Splits a line into tokens, of which the last is `End`.
 pub fn tokens(line: &str) -> Result<Vec<Token<'_>>, String> {
+    if line.contains("--") {
+        return Err(
+            "two minus signs can't touch, and a comment is a line that begins with '#'".into()
+        );
+    }
     let mut tokens = Vec::new();
     let mut rest = line.trim_ascii_start();
     while let Some(first) = rest.chars().next() {
