@@ -83,6 +83,37 @@ test "a stray carriage return is refused, and its line is given" with scenarios 
   })
 }
 
+fn stray_break(file: Str, line: Int, code: Str) -> CommandResult {
+  refusal("{file}:{line}: {code} isn't allowed, since only LF or CR LF can end a line")
+}
+
+test "a Unicode line break is refused, even in a comment, and ahead of other faults"
+    with scenarios {
+  (c, code) = each(("\u{85}", "U+0085"), ("\u{2028}", "U+2028"), ("\u{2029}", "U+2029"))
+  (command, text) = each(
+    ("encode pasted", "first: p\n# Basics{c}add_zero: ∀ n : Nat, n + 0 = n\n"),
+    (
+      "encode pasted",
+      "first: p +\n# Basics{c}add_zero: ∀ n : Nat, n + 0 = n\nrefl: ∀ n : Nat, n = n\r",
+    ),
+    ("catalog pasted", "nameless 1\n# note{c}0 const q\n0 const p\ntheorem t 0\nend\n"),
+    ("catalog - --letters pasted", "G H : Group\n# Points{c}P Q : Point\n"),
+  )
+  with_tool(() => {
+    write_file("pasted", text)
+    expect run_command(command, input: mixed) == stray_break("pasted", 2, code)
+  })
+}
+
+test "a comment goes on past a form feed, and past characters that are near a line break"
+    with scenarios {
+  c = each("\x0c", "\u{84}", "\u{86}", "\u{2027}", "\u{202a}", "\u{2005}", "\u{3028}", "Å")
+  with_tool(() => {
+    expect run_command("encode -", input: "# Basics{c}u: 1\nt: 0")
+      == CommandResult { stdout: "nameless 1\n0 num 0\ntheorem t 0\nend\n" }
+  })
+}
+
 test "a file may mix LF and CR LF" with scenarios {
   with_tool(() => {
     text = "# note\r\nnameless 1\r\n\r\n0 const p\n# more\r\ntheorem a 0\r\ntheorem b 0\nend\r\n"
