@@ -1,9 +1,16 @@
 // Only LF or CR LF ends a line. An editor also begins a new line after a CR alone, so a reader
 // could take what its author sees as a theorem for the rest of a comment.
 
-// Whether no line that a reader gets has a CR in it, where an editor would show two.
+// Whether no line that a reader gets has a break in it, where an editor would show two.
 pub spec fn hides_no_line(text: Str) -> Bool {
-  every line in text.lines() { not line.has('\r') }
+  every line in text.lines() { not has_break(line.bytes) }
+}
+
+spec fn has_break(line: [u8]) -> Bool {
+  line.has('\r')
+    or line.contains("\u{85}".bytes)
+    or line.contains("\u{2028}".bytes)
+    or line.contains("\u{2029}".bytes)
 }
 
 spec fn is_stray_return(bytes: [u8], at: Int) -> Bool {

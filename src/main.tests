@@ -121,16 +121,28 @@ test "a file may mix LF and CR LF" with scenarios {
   })
 }
 
-// Ends each line with LF or CR LF, and then puts in up to two CRs, anywhere at all.
+// Ends each line with LF or CR LF, and then puts in up to two other breaks, anywhere at all.
 fn with_random_line_ends(plain: Str, edit rng: random.Rng) -> Text {
   var text = plain.lines().map(line => line + ["\n", "\r\n"][rng.below(2)]).join("")
   if rng.below(4) == 0 { text.insert(0, "\u{feff}") }
   for _ in 0..rng.below(3) {
     chars = text.char_list()
-    text.insert(chars[..rng.below(chars.size + 1)].sum(c => c.utf8_size()), "\r")
+    stray = ["\r", "\r", "\r", "\u{85}", "\u{2028}", "\u{2029}"][rng.below(6)]
+    text.insert(chars[..rng.below(chars.size + 1)].sum(c => c.utf8_size()), stray)
   }
 
   text
+}
+
+fn refusal_of_first_break(text: Str) -> CommandResult? {
+  var line = 1
+  for c in text.replace("\r\n", "\n").chars {
+    if c == '\n' { line += 1 }
+    if c == '\r' { return stray_return("-", line) }
+    if Int(c) is 0x85 | 0x2028 | 0x2029 { return stray_break("-", line, "U+{Int(c).hex(4)}") }
+  }
+
+  none
 }
 
 test "however its lines end, a file gives every theorem or is refused" (seed: u64) with scenarios {
@@ -146,11 +158,7 @@ test "however its lines end, a file gives every theorem or is refused" (seed: u6
   with_tool(() => {
     for _ in 0..10 {
       text = with_random_line_ends(plain, edit rng)
-      expected = match text.replace("\r\n", "\n").cut('\r') {
-        (_, none) => CommandResult { stdout: output }
-        (before, some(_)) => stray_return("-", before.count("\n") + 1)
-      }
-
+      expected = refusal_of_first_break(text) else CommandResult { stdout: output }
       expect run_command("{command} -", input: text) == expected
     }
   })
