@@ -18,7 +18,8 @@
 5. No theorem goes missing in silence: each is printed, or I'm told why not and the command fails.
 6. A theorem is left out only for a reason that README.md gives, and the one that I'm told is true.
 7. Operators group as README.md's table says, both in what's printed and in what's encoded.
-8. No theorem goes missing in silence because of the way that a file's lines end.
+8. No theorem goes missing in silence because of the way that a file's lines end, or behind a
+   carriage return, U+0085, U+2028 or U+2029.
 9. No printed list of variables has a name twice.
 10. A letters file that's accepted changes nothing but made-up names. The same theorems are printed
     or left out, with the same hints kept, the same lists and the same parentheses. A primed hint
@@ -68,7 +69,7 @@
 - A numeral keeps its digits, so `007` and `7` are different statements.
 - `encode` has no limit on a statement's size or depth. It reads a list's sort once for each name.
 - A statement or a pattern that has `--` is refused for that, ahead of any other fault of syntax.
-- A file that isn't UTF-8 is refused as that, even if it also has a stray carriage return.
-- A form feed or a Unicode line separator doesn't end a line, so a comment goes on past one.
+- A file that isn't UTF-8 is refused as that, even if it also has a stray break.
+- A form feed or a vertical tab doesn't end a line, so a comment goes on past one.
 - A variable's number above 2^56 makes its line malformed, so the whole archive is refused.
 - If several reasons for leaving a theorem out are true, only the first that's met is reported.

@@ -36,8 +36,9 @@ out too, though that would be a bug. Both commands exit with 2, and print nothin
 be read or a line of it is malformed. They exit with 101 if the output can't be written, or with 141
 if it's a pipe that was closed.
 
-Only LF or CR LF ends a line. A carriage return (CR) anywhere else makes its line malformed, even in
-a comment, and the first one is reported ahead of any other malformed line.
+Only LF or CR LF ends a line. In every kind of file, a *stray break* makes its line malformed, even
+in a comment. That's a carriage return (CR) anywhere else, or U+0085, U+2028 or U+2029. The first
+one is reported ahead of any other malformed line in its file.
 
 ## Your own letters
 `catalog ARCHIVE --letters FILE` takes each sort's letters from a file such as demo/house.letters:
@@ -170,8 +171,9 @@ About the whole catalog:
   doesn't cover running out of stack or memory, a letter's number passing 2^63, or a crash in the
   Rust code.
 
-**Proved** for both commands: a file with a stray CR is never read as theorems or as entries. The
-search for stray CRs finds the line of the first one, and finds nothing in a file that has none.
+**Proved** for both commands: a file with a stray break is never read as theorems or as entries. The
+search for stray breaks finds the line and the kind of the first one, and finds nothing in a file
+that has none.
 
 **Checked on every run,** by the Rust encoder, which reads the archive for itself. It's proved that
 no line is printed unless it passed this check:

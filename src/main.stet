@@ -7,7 +7,7 @@ import ./archive
 import ./catalog
 import ./conventions { Conventions }
 import ./legacy { Checker, Legacy }
-import ./line_ends { find_stray_return, hides_no_line }
+import ./line_ends { find_stray_break, hides_no_line }
 
 // No reader is given a text in which the way that its lines end could hide another line.
 claim before archive.parse(text) { hides_no_line(text) }
@@ -51,10 +51,7 @@ fn read_text(file: cli.FileOrDash) -> Text {
 
   bytes = io.reader_or_stdin(file.path()).read_all() catch e { fail BadInput { message: "{e}" } }
   text = bytes.into_text() else fail BadInput { message: "{file}: it isn't UTF-8 text" }
-  if find_stray_return(text) is some(line) {
-    fail bad_line(file, line, "a carriage return can only come directly before a line feed")
-  }
-
+  if find_stray_break(text) is some(stray) { fail bad_line(file, stray.line, stray.kind.message) }
   text
 }
 

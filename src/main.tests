@@ -105,9 +105,9 @@ test "a Unicode line break is refused, even in a comment, and ahead of other fau
   })
 }
 
-test "a comment goes on past a form feed, and past characters that are near a line break"
+test "a comment goes on past a form feed, and other characters that are like a line break"
     with scenarios {
-  c = each("\x0c", "\u{84}", "\u{86}", "\u{2027}", "\u{202a}", "\u{2005}", "\u{3028}", "Å")
+  c = each("\x0c", "\x0b", "\u{84}", "\u{86}", "\u{2027}", "\u{202a}", "\u{2005}", "\u{3028}", "Å")
   with_tool(() => {
     expect run_command("encode -", input: "# Basics{c}u: 1\nt: 0")
       == CommandResult { stdout: "nameless 1\n0 num 0\ntheorem t 0\nend\n" }

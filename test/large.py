@@ -51,9 +51,11 @@ many = "".join(line.format(n) for n in range(100_000))
 expect_round_trip("100,000 theorems", many)
 
 for command in ["encode", "catalog"]:
-    refused = run("a stray CR after 100,000 lines", command, many.replace("\n", "\r\n") + "#\r")
-    assert (refused.returncode, refused.stdout) == (2, ""), command
-    assert refused.stderr.startswith("theorems: -:100001: a carriage return"), refused.stderr
+    for stray, message in [("\r", "a carriage return"), ("\u2028", "U+2028")]:
+        text = many.replace("\n", "\r\n") + f"#{stray}"
+        refused = run(f"{message} after 100,000 lines", command, text)
+        assert (refused.returncode, refused.stdout) == (2, ""), command
+        assert refused.stderr.startswith(f"theorems: -:100001: {message}"), refused.stderr
 
 levels = DEEPEST - 1
 expect_round_trip("deep on the left", "t: a" + " + a" * levels + "\n")
