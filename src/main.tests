@@ -423,6 +423,25 @@ test "a hint that clashes gets a prime, or up to three" with scenarios {
   })
 }
 
+test "a primed name is no constant or hint anywhere in its statement" with scenarios {
+  with_tool(() => {
+    expect catalog_of([
+      "derivative: f' 0 = 1 ∧ ∃ f_2 : Real → Real, f_2 0 = f 0",
+      "own_sort: ∀ x : S, ∀ x_2 : Below x', x < x_2",
+      "inner_hint: ∀ x : S, ∃ x_2 : S, x < x_2 ∧ ∀ x' : S, P x'",
+      "run_out: (∀ x' x'' : T, P x''') ∧ ∀ x x_2 : Nat, x ≤ x_2",
+      "kept: P x ∧ ∀ x : S, Q x",
+    ])
+      == [
+        "derivative: f' 0 = 1 ∧ ∃ f'' : Real → Real, f'' 0 = f 0",
+        "own_sort: ∀ x : S, ∀ x'' : Below x', x < x''",
+        "inner_hint: ∀ x : S, ∃ x'' : S, x < x'' ∧ ∀ x' : S, P x'",
+        "run_out: (∀ x' x'' : T, P x''') ∧ ∀ x n : Nat, x ≤ n",
+        "kept: P x ∧ ∀ x : S, Q x",
+      ]
+  })
+}
+
 test "a hint that ends in primes is like any other" with scenarios {
   with_tool(() => {
     expect catalog_of([
