@@ -28,8 +28,8 @@ spec fn is_entry(line: Str, name: Str, statement: Term, conventions: Conventions
       and lists_no_name_twice(written)
       and means(reading(written), [], statement)
       and keeps_hints(reading(written), [], statement)
-      and makes_up_unused_names(reading(written), [], [], statement, statement)
-      and primes_hints(reading(written), [], statement, statement, conventions)
+      and makes_up_unused_names(reading(written), [], statement, statement)
+      and primes_hints(reading(written), [], statement, statement)
       and follows_conventions(reading(written), [], [], statement, statement, conventions)
   }
 }
@@ -53,9 +53,9 @@ pub proof fn letters_change_only_made_up_names(
 
   prove every one: Named, other: Named {
     if means(one, [], statement)
-        and makes_up_unused_names(one, [], [], statement, statement)
+        and makes_up_unused_names(one, [], statement, statement)
         and means(other, [], statement)
-        and makes_up_unused_names(other, [], [], statement, statement) {
+        and makes_up_unused_names(other, [], statement, statement) {
       differ_only_in_made_up_names(
         printer.printed_form(one),
         printer.printed_form(other),

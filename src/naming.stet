@@ -49,8 +49,7 @@ spec fn is_innermost(scope: [Text], at: Int, name: Text) -> Bool {
 }
 
 // Whether each binder has its hint, unless there's no way at all to write its body under that name.
-// A name that isn't its binder's hint mustn't be one that a binder in its body asks for, unless
-// it's a primed hint and no such binder needs the variable.
+// A name that isn't its binder's hint mustn't be one that a binder in its body asks for.
 pub spec fn keeps_hints(named: Named, scope: [Text], term: Term) -> Bool {
   match term {
     :variable(_) | :constant(_) | :numeral(_) => true
@@ -61,7 +60,7 @@ pub spec fn keeps_hints(named: Named, scope: [Text], term: Term) -> Bool {
       and keeps_hints(named_right, scope, right)
     :binder(_, hint, sort, body) => named is :binder(_, name, named_sort, named_body)
       and (hint == name
-        or ((not has_hint(body, name) or (is_primed(name, hint) and not needs_under(body, 0, name)))
+        or (not has_hint(body, name)
           and (hint is not some(wanted) or is_unwritable(body, scope + [wanted]))))
       and keeps_hints(named_sort, scope, sort)
       and keeps_hints(named_body, scope + [name], body)
@@ -90,45 +89,54 @@ spec fn is_unused(name: Text, scope: [Text], statement: Term) -> Bool {
   not is_given(name, statement) and not scope.has(name)
 }
 
-// Whether each hint that's not kept gets the fewest primes that can be used, if any can. Only if
-// the letters file has a name that ends in a prime may a hint or a constant be passed over as well.
+// Whether a binder has its hint just when that hides nothing, and otherwise has an unused name.
 // `term` is a part of `statement`.
-pub spec fn primes_hints(
+pub spec fn makes_up_unused_names(
   named: Named,
   scope: [Text],
   term: Term,
   statement: Term,
-  conventions: Conventions,
 ) -> Bool {
   match term {
     :variable(_) | :constant(_) | :numeral(_) => true
     :prefix(_, operand) => named is :prefix(_, named_operand)
-      and primes_hints(named_operand, scope, operand, statement, conventions)
+      and makes_up_unused_names(named_operand, scope, operand, statement)
     :infix(_, left, right) => named is :infix(_, named_left, named_right)
-      and primes_hints(named_left, scope, left, statement, conventions)
-      and primes_hints(named_right, scope, right, statement, conventions)
+      and makes_up_unused_names(named_left, scope, left, statement)
+      and makes_up_unused_names(named_right, scope, right, statement)
     :binder(_, hint, sort, body) => named is :binder(_, name, named_sort, named_body)
-      and (hint == name or has_fewest_primes(name, hint, body, scope, statement, conventions))
-      and primes_hints(named_sort, scope, sort, statement, conventions)
-      and primes_hints(named_body, scope + [name], body, statement, conventions)
+      and (if hint is some(wanted) and not hides(wanted, body, scope, 1) {
+        name == wanted
+      } else {
+        is_unused(name, scope, statement)
+      })
+      and makes_up_unused_names(named_sort, scope, sort, statement)
+      and makes_up_unused_names(named_body, scope + [name], body, statement)
   }
 }
 
-spec fn has_fewest_primes(
-  name: Text,
-  hint: Text?,
-  body: Term,
-  scope: [Text],
-  statement: Term,
-  conventions: Conventions,
-) -> Bool {
-  (not is_primed(name, hint) or (not scope.has(name) and is_harmless(name, body)))
-    and every other: Text {
-      if is_primed(other, hint) and not scope.has(other) and is_harmless(other, body) {
-        (is_primed(name, hint) and name.size <= other.size)
-          or (conventions.has_primed_name() and is_given(other, statement))
-      }
+// Whether each hint that's not kept gets the fewest primes that make an unused name, if any do.
+pub spec fn primes_hints(named: Named, scope: [Text], term: Term, statement: Term) -> Bool {
+  match term {
+    :variable(_) | :constant(_) | :numeral(_) => true
+    :prefix(_, operand) =>
+      named is :prefix(_, named_operand) and primes_hints(named_operand, scope, operand, statement)
+    :infix(_, left, right) => named is :infix(_, named_left, named_right)
+      and primes_hints(named_left, scope, left, statement)
+      and primes_hints(named_right, scope, right, statement)
+    :binder(_, hint, sort, body) => named is :binder(_, name, named_sort, named_body)
+      and (hint == name or has_fewest_primes(name, hint, scope, statement))
+      and primes_hints(named_sort, scope, sort, statement)
+      and primes_hints(named_body, scope + [name], body, statement)
+  }
+}
+
+spec fn has_fewest_primes(name: Text, hint: Text?, scope: [Text], statement: Term) -> Bool {
+  every other: Text {
+    if is_primed(other, hint) and is_unused(other, scope, statement) {
+      is_primed(name, hint) and name.size <= other.size
     }
+  }
 }
 
 // Whether a binder with this name would neither hide a constant nor cost an inner one its hint.
@@ -137,40 +145,10 @@ spec fn is_harmless(name: Text, body: Term) -> Bool {
 }
 
 // `usual` has the usual names of the scope's variables.
-pub spec fn usual_name_of(hint: Text?, body: Term, scope: [Text], usual: [Text?]) -> Text? {
+spec fn usual_name_of(hint: Text?, body: Term, scope: [Text], usual: [Text?]) -> Text? {
   wanted = try hint
   if not hides(wanted, body, scope, 1) { return wanted }
   primed(wanted).first_where(name => not usual.has(name) and is_harmless(name, body))
-}
-
-// Whether a binder has its usual name just when that's one of the statement's hints or constants,
-// and otherwise has an unused name.
-pub spec fn makes_up_unused_names(
-  named: Named,
-  scope: [Text],
-  usual: [Text?],
-  term: Term,
-  statement: Term,
-) -> Bool {
-  match term {
-    :variable(_) | :constant(_) | :numeral(_) => true
-    :prefix(_, operand) => named is :prefix(_, named_operand)
-      and makes_up_unused_names(named_operand, scope, usual, operand, statement)
-    :infix(_, left, right) => named is :infix(_, named_left, named_right)
-      and makes_up_unused_names(named_left, scope, usual, left, statement)
-      and makes_up_unused_names(named_right, scope, usual, right, statement)
-    :binder(_, hint, sort, body) => {
-      own = usual_name_of(hint, body, scope, usual)
-      named is :binder(_, name, named_sort, named_body)
-        and (if own is some(wanted) and is_given(wanted, statement) {
-          name == wanted
-        } else {
-          is_unused(name, scope, statement)
-        })
-        and makes_up_unused_names(named_sort, scope, usual, sort, statement)
-        and makes_up_unused_names(named_body, scope + [name], usual + [own], body, statement)
-    }
-  }
 }
 
 // Whether each name that's neither a hint nor a primed hint comes from the closest entry, wherever
@@ -243,10 +221,12 @@ pub fn choose_names(statement: Term, conventions: Conventions) -> Named {
 
   // The author's hint is kept whenever it causes no clash.
   claim keeps_hints(result, [], statement)
-  claim makes_up_unused_names(result, [], [], statement, statement)
 
-  // A hint that clashes gets one to three primes, unless none of those names can be used.
-  claim primes_hints(result, [], statement, statement, conventions)
+  // No made-up name, primed or not, is a constant or a hint anywhere in the statement.
+  claim makes_up_unused_names(result, [], statement, statement)
+
+  // A hint that clashes gets one to three primes, unless none of those names is free.
+  claim primes_hints(result, [], statement, statement)
 
   // Where any entry matches a variable's sort, a name that's made up from it comes from the
   // closest.
@@ -306,8 +286,8 @@ fn Namer.name_term(edit self, term: Term, at: Int) -> Named {
   claim @scope == old @scope and @sorts == old @sorts and @usual.names == old @usual.names
   claim @knows_used_names()
   claim means(result, old @scope, term) and keeps_hints(result, old @scope, term)
-  claim makes_up_unused_names(result, old @scope, old @usual.names, term, @statement)
-  claim primes_hints(result, old @scope, term, @statement, @conventions)
+  claim makes_up_unused_names(result, old @scope, term, @statement)
+  claim primes_hints(result, old @scope, term, @statement)
   claim follows_conventions(result, old @scope, old @sorts, term, @statement, @conventions)
 
   match term {
@@ -325,7 +305,7 @@ fn Namer.name_term(edit self, term: Term, at: Int) -> Named {
       usual = @usual_name(hint, proof_only(body), at)
       name = @name_from_hint(hint, usual) else @make_up_name(sort)
       proof rivals_are_hints(body, 0)
-      prove hint == name or has_fewest_primes(name, hint, body, @scope, @statement, @conventions)
+      prove hint == name or has_fewest_primes(name, hint, @scope, @statement)
       is_made_up = hint != name and not @given.has(name)
 
       proof unused_name_hides_nothing(name, body, @scope, 1)

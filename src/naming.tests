@@ -86,63 +86,41 @@ test "a variable that a letters file moves takes only a free name" {
   expect names("∀ _a _b _c n n_2 : S, n", "n' n'' n''' t : S") == "n' n'' n''' n t"
 }
 
-// Whether the term, which is `depth` binders inside some variable's, uses that variable.
-fn uses_variable(term: Term, depth: Int) -> Bool {
-  match term {
-    :variable(index) => index == depth
-    :constant(_) | :numeral(_) => false
-    :prefix(_, operand) => uses_variable(operand, depth)
-    :infix(_, left, right) => uses_variable(left, depth) or uses_variable(right, depth)
-    :binder(_, _, sort, body) => uses_variable(sort, depth) or uses_variable(body, depth + 1)
-  }
-}
-
-// Whether that variable's having this name would hide a constant or make an inner hint clash.
-fn does_harm(name: Text, term: Term, depth: Int) -> Bool {
-  match term {
-    :variable(_) | :numeral(_) => false
-    :constant(constant) => constant == name
-    :prefix(_, operand) => does_harm(name, operand, depth)
-    :infix(_, left, right) => does_harm(name, left, depth) or does_harm(name, right, depth)
-    :binder(_, hint, sort, body) => (hint == name and uses_variable(body, depth + 1))
-      or does_harm(name, sort, depth)
-      or does_harm(name, body, depth + 1)
-  }
-}
-
-// A slow model of the rule on primes. A name in `passable` may be passed over, though it would do.
-fn expect_primes(term: Term, named: Named, scope: [Text], passable: [Text]) {
+// A slow model of the rule on primes. `given` has the words of the statement's archive.
+fn expect_primes(term: Term, named: Named, scope: [Text], given: [Text]) {
   match (term, named) {
-    (:prefix(_, operand), :prefix(_, written)) => expect_primes(operand, written, scope, passable)
+    (:prefix(_, operand), :prefix(_, written)) => expect_primes(operand, written, scope, given)
     (:infix(_, left, right), :infix(_, named_left, named_right)) => {
-      expect_primes(left, named_left, scope, passable)
-      expect_primes(right, named_right, scope, passable)
+      expect_primes(left, named_left, scope, given)
+      expect_primes(right, named_right, scope, given)
     }
     (:binder(_, hint, sort, body), :binder(_, name, named_sort, named_body)) => {
+      taken = scope + given
+      expect hint == name or not taken.has(name)
       if hint is some(wanted) and wanted != name {
         choices = [1, 2, 3].map(count => wanted + "'".repeat(count))
-        usable = choices.filter(choice => not scope.has(choice) and not does_harm(choice, body, 0))
-        expect usable.has(name) or not choices.has(name)
-        expect usable[..usable.find(name) else usable.size].all(passed => passable.has(passed))
+        if choices.first_where(choice => not taken.has(choice)) is some(free) {
+          expect name == free
+        }
       }
 
-      expect_primes(sort, named_sort, scope, passable)
-      expect_primes(body, named_body, scope + [name], passable)
+      expect_primes(sort, named_sort, scope, given)
+      expect_primes(body, named_body, scope + [name], given)
     }
     else => {}
   }
 }
 
-test "a hint that clashes gets the fewest primes that will do" (seed: u64) {
+test "a made-up name is free, and a hint that clashes gets its first free primed name" (seed: u64) {
   var rng = random.new(seed)
   for operators in 0..40 {
     text = random_archive(edit rng, operators, primed_names)
     stored = archive.parse(text)
     statement = stored.expand(stored.theorems[0], 1000)
-    expect_primes(statement, choose_names(statement, Conventions()), [], [])
+    given = text.words().map(word => "{word}")
+    expect_primes(statement, choose_names(statement, Conventions()), [], given)
 
     letters = conventions.parse(random_letters(edit rng, primed_names))
-    given = text.words().map(word => "{word}")
     expect_primes(statement, choose_names(statement, letters), [], given)
   }
 }

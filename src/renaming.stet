@@ -2,7 +2,7 @@
 part proofs/renaming
 
 import ./grammar { Written }
-import ./naming { Named, hides, is_given, makes_up_unused_names, means, usual_name_of }
+import ./naming { Named, hides, is_given, makes_up_unused_names, means }
 import ./printer { Place, bracketed, can_share, joins_next, listed, printed_form }
 import ./term { Term }
 
@@ -37,11 +37,11 @@ spec fn are_alike(name: Text, other: Text, statement: Term) -> Bool {
 
 // Which unused names were made up makes no difference to the rest of what's printed.
 pub proof fn namings_print_alike(one: Named, other: Named, statement: Term) {
-  require means(one, [], statement) and makes_up_unused_names(one, [], [], statement, statement)
-  require means(other, [], statement) and makes_up_unused_names(other, [], [], statement, statement)
+  require means(one, [], statement) and makes_up_unused_names(one, [], statement, statement)
+  require means(other, [], statement) and makes_up_unused_names(other, [], statement, statement)
   claim differ_only_in_made_up_names(printed_form(one), printed_form(other), statement)
 
-  namings_are_renamings(one, [], other, [], [], statement, statement)
+  namings_are_renamings(one, [], other, [], statement, statement)
   lists_agree(one, [], other, [], 0, statement)
   parentheses_agree(listed(one, []), listed(other, []), Place { lowest: 0, next: none }, statement)
 }

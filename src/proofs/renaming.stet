@@ -46,7 +46,6 @@ proof fn namings_are_renamings(
   a_scope: [Text],
   b: Named,
   b_scope: [Text],
-  usual: [Text?],
   term: Term,
   statement: Term,
 ) {
@@ -55,16 +54,16 @@ proof fn namings_are_renamings(
     if is_given(name, term) { is_given(name, statement) }
   }
 
-  require means(a, a_scope, term) and makes_up_unused_names(a, a_scope, usual, term, statement)
-  require means(b, b_scope, term) and makes_up_unused_names(b, b_scope, usual, term, statement)
+  require means(a, a_scope, term) and makes_up_unused_names(a, a_scope, term, statement)
+  require means(b, b_scope, term) and makes_up_unused_names(b, b_scope, term, statement)
   claim is_renaming(a, a_scope, b, b_scope, statement)
 
   match (term, a, b) {
     (:prefix(_, operand), :prefix(_, a_operand), :prefix(_, b_operand)) =>
-      namings_are_renamings(a_operand, a_scope, b_operand, b_scope, usual, operand, statement)
+      namings_are_renamings(a_operand, a_scope, b_operand, b_scope, operand, statement)
     (:infix(_, left, right), :infix(_, a_left, a_right), :infix(_, b_left, b_right)) => {
-      namings_are_renamings(a_left, a_scope, b_left, b_scope, usual, left, statement)
-      namings_are_renamings(a_right, a_scope, b_right, b_scope, usual, right, statement)
+      namings_are_renamings(a_left, a_scope, b_left, b_scope, left, statement)
+      namings_are_renamings(a_right, a_scope, b_right, b_scope, right, statement)
     }
     (
       :binder(_, hint, sort, body),
@@ -75,9 +74,8 @@ proof fn namings_are_renamings(
         hint_clashes_in_both(wanted, body, a_scope, b_scope, 1, statement)
       }
 
-      inner = usual + [usual_name_of(hint, body, a_scope, usual)]
-      namings_are_renamings(a_sort, a_scope, b_sort, b_scope, usual, sort, statement)
-      namings_are_renamings(a_body, a_scope + [x], b_body, b_scope + [y], inner, body, statement)
+      namings_are_renamings(a_sort, a_scope, b_sort, b_scope, sort, statement)
+      namings_are_renamings(a_body, a_scope + [x], b_body, b_scope + [y], body, statement)
     }
     else => {}
   }
