@@ -1,12 +1,7 @@
 # Notes
 
 ## Open questions
-- Should a primed name be skipped for more than an enclosing binder? That's the only reason that the
-  ticket gives, but rules 2, 3 and 10 each need another. They're in the first two rules on primes
-  under "Other rules".
-- Is it right that `x'` is used when it's also a hint or a constant that it can't be confused with,
-  as in `∀ x : S, ∃ x' : S, x < x' ∧ ∀ x' : S, P x'`? The ticket's words say so, and that's what's
-  printed. A letter from a sort would avoid it.
+None.
 
 ## Rules that must always hold
 1. Every statement that I see printed encodes back to exactly the structure that's stored. Neither
@@ -27,21 +22,16 @@
 11. Where any entry of my letters file matches a variable's sort, a name that's made up from that
     sort comes from the closest one.
 12. A variable whose hint clashes is printed as that hint with one to three primes added, unless
-    none of those names can be used.
+    none of those names is free.
 13. Primes are added only to a hint that clashes, and make no difference to a statement with none.
 14. A word that I write in a statement or a pattern is never read as two, and a numeral is a
     function only if I put it in parentheses.
 15. Nothing that I write after `--` becomes part of a theorem or a pattern.
+16. No made-up name, primed or not, is a constant or a hint anywhere in its statement.
 
 ## Other rules
 - The syntax of statements, the layout of archives and the three limits on a statement are those in
   README.md. The owner has confirmed them.
-- A hint that clashes gets the fewest primes that will do. A primed name won't do if an enclosing
-  binder has it, if it's a constant in the variable's scope (rule 2), or if it's the hint of an
-  inner binder whose body needs the variable (rule 3).
-- A letters file can take the primed name that a variable would have had, or move an enclosing
-  variable onto it. The variable then gets its first primed name that's free, as a letter has to be.
-  One that's also a hint could begin a new list, where there was none without the file (rule 10).
 - A variable that takes a primed hint uses up no number, and no letter but the name that it takes.
 - A variable with no hint, or whose primes have run out, gets its sort's first free letter. If no
   entry of a letters file matches the sort, the letters are the built-in ones: Nat n m k, Int i j k,
@@ -49,9 +39,8 @@
   zs, predicates P Q R, and other functions f g h, if written with `→`. Another constant with a
   Latin name gives its initial in lower case. Anything else gives x y z, including a sort that's a
   variable or begins with `∀`.
-- A letter is free if no enclosing binder has it, and it's no constant or hint anywhere in the
-  statement. When none is, the first gets a number, which keeps rising through the statement.
-  Entries and built-in letters with the same first name share its count.
+- When none of a sort's letters is free, the first gets a number, which keeps rising through the
+  statement. Entries and built-in letters with the same first name share its count.
 - An entry's 1,000 characters include any spaces around it, but not its line end or a byte order
   mark. The owner has confirmed that spaces count. A comment or a blank line may be any length.
 - In `(_ : P)`, the `_` can't have parentheses of its own, just as a binder's variable can't. The

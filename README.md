@@ -22,10 +22,9 @@ In this archive, the hints would give `∀ x, ∃ x, x < x` and `∃ e, e < e`:
     unbounded: ∀ x : Real, ∃ x' : Real, x < x'
     above_e: ∃ e' : Real, e < e'
 
-A hint that clashes gets the fewest primes that can be used, up to three, so `a'` becomes `a''`. A
-primed name can't be used if an enclosing binder has it, if it would hide a constant that's needed,
-or if it would make an inner binder give up its own hint. If none of the three can be used, the
-variable is named from its sort, as one with no hint is.
+A hint that clashes gets one, two or three primes, so `a'` becomes `a''`. It takes the first of
+those names that's *free*: no enclosing binder has it, and it's no constant or hint anywhere in the
+statement. If none of them is free, the variable is named from its sort, as one with no hint is.
 
 `catalog` exits with 1 if it left a theorem out, and says why on standard error. That happens when a
 variable has no binder, or a statement is over 4,096 levels deep, or expands to over a million
@@ -70,13 +69,8 @@ matter.
 
 A variable with no hint, or whose primes have run out, takes its name from the closest entry that
 matches its sort. That's the one whose pattern counts the most, and a tie goes to the earlier line.
-It gets the entry's first name that no enclosing binder has, and that's no constant or hint in the
-statement, or else the first name with a number. If no entry matches, the built-in letters apply.
-
-A primed hint comes ahead of any entry. But an entry's name may end in a prime, so an enclosing
-binder may have the primed name that a variable would have had without the file. That variable then
-also passes over any primed name that's a constant or a hint in the statement, so that the file
-can't change which variables are listed together.
+It gets the entry's first free name, or else the first name with a number. If no entry matches, the
+built-in letters apply. A primed hint comes ahead of any entry.
 
 A letters file that can't be read or has a malformed line is refused as an archive is, and ahead of
 it. Either file may be `-` for standard input, but not both.
@@ -142,12 +136,10 @@ About names:
   another that's needed.
 - A variable keeps its hint, unless that would hide a constant or an outer variable that's needed.
   A made-up name never costs an inner variable its hint.
-- A hint that clashes gets the fewest primes that can be used. The variable is named from its sort
-  only if none of the three primed names can be. There's one exception: if the letters file has a
-  name that ends in a prime, a primed name may also be skipped for being a constant or a hint
-  anywhere in the statement.
-- A name that comes from a sort is *free*: it's no constant or hint in the statement, and no
-  enclosing binder has it. A primed hint may be a constant or a hint elsewhere in the statement.
+- Every made-up name, primed or not, is free: it's no constant or hint anywhere in the statement,
+  and no enclosing binder has it.
+- A hint that clashes gets the first free one of its three primed names. The variable is named from
+  its sort only if none of them is free.
 - If any entry of the letters file matches that sort, the name is the closest entry's first free
   one. If none is free, it's that entry's first name with a number.
 - A letters file changes nothing in a line but made-up names. The kept hints, the lists of variables

@@ -104,8 +104,8 @@ test "a letters file that takes a primed name doesn't change the lists" {
   expect entry_of(text, "n' : S") == "t: ∀ n' n n''' n'' : S, F n n''"
 
   again = archive_with_clashes("∀ _a n n_2 : S, ∃ n_3 n'' : S, F n n''")
-  expect entry_of(again) == "t: ∀ s n n' : S, ∃ n'' : S, ∃ n'' : S, F n n''"
-  expect entry_of(again, "n' : S") == "t: ∀ n' n n''' : S, ∃ n'' : S, ∃ n'' : S, F n n''"
+  expect entry_of(again) == "t: ∀ s n n' : S, ∃ n''' n'' : S, F n n''"
+  expect entry_of(again, "n' : S") == "t: ∀ n' n n''' : S, ∃ n'1 n'' : S, F n n''"
 }
 
 // A line is held whole, on both sides, so its size is what bounds the memory for one theorem.

@@ -24,12 +24,6 @@ pub spec fn Conventions.has_match(self, sort: Term, sorts: [Term]) -> Bool {
   any entry in @entries { is_match(entry.pattern, sort, sorts) }
 }
 
-pub spec fn Conventions.has_primed_name(self) -> Bool {
-  any entry in @entries {
-    any name in entry.names { name.ends_with("'") }
-  }
-}
-
 // Whether this entry matches the sort, and each other one that does has fewer symbols, or has as
 // many and comes later.
 pub spec fn Conventions.is_closest(self, position: Int, sort: Term, sorts: [Term]) -> Bool {

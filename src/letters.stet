@@ -3,7 +3,7 @@ import ./term { Term }
 
 // Returns the names to try for a variable of this sort, with the most usual first.
 pub fn conventional(sort: Term) -> List<Text> {
-  claim not result.is_empty() and every name in result { not name.ends_with("'") }
+  claim not result.is_empty()
 
   match sort {
     :constant(name) => for_named_sort(name)

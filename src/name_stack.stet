@@ -1,18 +1,15 @@
-// A name, or none, for each binder around a term, with the innermost last. Finding one takes no
-// search.
+// The name of each binder around a term, with the innermost last. Finding one takes no search.
 pub type NameStack {
-  pub readonly names: List<Text?> = [],
+  pub readonly names: List<Text> = [],
   innermost: Map<Text, Int> = Map(),
   hidden: List<Int?> = [],  // For each name, what `innermost` had for it before.
 }
   claim @hidden.size == @names.size
   claim every name: Text { is_last(@innermost.get(name), name, @names, @names.size) }
-  claim every at, name in @names {
-    if name is some(text) { is_last(@hidden[at], text, @names, at) }
-  }
+  claim every at, name in @names { is_last(@hidden[at], name, @names, at) }
 
 // Whether `found` is the name's last position before `end`, or is none if it has none.
-spec fn is_last(found: Int?, name: Text, names: [Text?], end: Int) -> Bool {
+spec fn is_last(found: Int?, name: Text, names: [Text], end: Int) -> Bool {
   end <= names.size and match found {
     some(last) => 0 <= last < end
       and names[last] == name
@@ -23,10 +20,10 @@ spec fn is_last(found: Int?, name: Text, names: [Text?], end: Int) -> Bool {
 
 pub fn NameStack.new() -> NameStack { NameStack {} }
 
-pub fn NameStack.push(edit self, name: Text?) {
+pub fn NameStack.push(edit self, name: Text) {
   claim @names == old @names + [name]
 
-  @hidden.push(if name is some(text) { @innermost.put(text, @names.size) } else { none })
+  @hidden.push(@innermost.put(name, @names.size))
   @names.push(name)
 }
 
@@ -36,9 +33,7 @@ pub fn NameStack.pop(edit self) {
 
   name = @names.remove(@names.size - 1)
   hidden = @hidden.remove(@hidden.size - 1)
-  if name is some(text) {
-    if hidden is some(outer) { @innermost[text] = outer } else { @innermost.swap_remove(text) }
-  }
+  if hidden is some(outer) { @innermost[name] = outer } else { @innermost.swap_remove(name) }
 }
 
 pub fn NameStack.find_last(self, name: Text) -> Int? {

@@ -1,14 +1,12 @@
 // Chooses a name for each variable of a nameless statement.
 //
 // A `scope` has the names of the binders around a term, with the innermost last.
-//
-// A variable's *usual* name is the hint, or the primed hint, that it has with no letters file.
 part proofs/naming
 
 import ./conventions { Conventions }
 import ./letters
 import ./name_stack { NameStack }
-import ./outline { Need, Outline, needs, needs_under }
+import ./outline { Need, Outline, needs }
 import ./primes { is_primed, primed }
 import ./syntax { Binder, Infix, Prefix }
 import ./term { Term, deepest, is_closed, level_count }
@@ -139,18 +137,6 @@ spec fn has_fewest_primes(name: Text, hint: Text?, scope: [Text], statement: Ter
   }
 }
 
-// Whether a binder with this name would neither hide a constant nor cost an inner one its hint.
-spec fn is_harmless(name: Text, body: Term) -> Bool {
-  not has_constant(body, name) and not needs_under(body, 0, name)
-}
-
-// `usual` has the usual names of the scope's variables.
-spec fn usual_name_of(hint: Text?, body: Term, scope: [Text], usual: [Text?]) -> Text? {
-  wanted = try hint
-  if not hides(wanted, body, scope, 1) { return wanted }
-  primed(wanted).first_where(name => not usual.has(name) and is_harmless(name, body))
-}
-
 // Whether each name that's neither a hint nor a primed hint comes from the closest entry, wherever
 // any entry matches its sort. `sorts` has the sorts of the scope's variables.
 pub spec fn follows_conventions(
@@ -206,10 +192,8 @@ data Namer {
   outline: Outline,
   given: Given,
   conventions: read Conventions,
-  scope: List<Text> = [],
+  scope: NameStack = NameStack(),
   sorts: List<read Term> = [],      // The sort of each variable in the scope.
-  usual: NameStack = NameStack(),   // The usual name of each.
-  made_up: Set<Text> = Set(),       // The names in the scope that aren't given.
   numbers: Map<Text, Int> = Map(),  // The last one that each letter got, so none is tried twice.
 }
 
@@ -280,18 +264,17 @@ fn Given.collect(edit self, term: Term) {
 // `at` is the term's position in the statement's outline.
 fn Namer.name_term(edit self, term: Term, at: Int) -> Named {
   from term
-  proved require is_closed(term, @scope.size) and @outline.has_at(at, term, @scope.size)
-  proved require is_collected(term, @given) and is_visible(term, @scope, 0)
-  proved require @knows_used_names() and @knows_usual_names() and @sorts.size == @scope.size
-  claim @scope == old @scope and @sorts == old @sorts and @usual.names == old @usual.names
-  claim @knows_used_names()
-  claim means(result, old @scope, term) and keeps_hints(result, old @scope, term)
-  claim makes_up_unused_names(result, old @scope, term, @statement)
-  claim primes_hints(result, old @scope, term, @statement)
-  claim follows_conventions(result, old @scope, old @sorts, term, @statement, @conventions)
+  proved require is_closed(term, @sorts.size) and @outline.has_at(at, term, @sorts.size)
+  proved require is_collected(term, @given) and is_visible(term, @scope.names, 0)
+  proved require @knows_given_names() and @sorts.size == @scope.names.size
+  claim @scope.names == old @scope.names and @sorts == old @sorts
+  claim means(result, old @scope.names, term) and keeps_hints(result, old @scope.names, term)
+  claim makes_up_unused_names(result, old @scope.names, term, @statement)
+  claim primes_hints(result, old @scope.names, term, @statement)
+  claim follows_conventions(result, old @scope.names, old @sorts, term, @statement, @conventions)
 
   match term {
-    :variable(index) => :name(@scope[@scope.size - 1 - index])
+    :variable(index) => :name(@scope.names[@scope.names.size - 1 - index])
     :constant(name) => :name(name)
     :numeral(digits) => :numeral(digits)
     :prefix(operator, operand) => :prefix(operator, @name_term(operand, at - 1))
@@ -302,96 +285,56 @@ fn Namer.name_term(edit self, term: Term, at: Int) -> Named {
     }
     :binder(kind, hint, sort, body) => {
       named_sort = @name_term(sort, @outline.before(at - 1))
-      usual = @usual_name(hint, proof_only(body), at)
-      name = @name_from_hint(hint, usual) else @make_up_name(sort)
-      proof rivals_are_hints(body, 0)
-      prove hint == name or has_fewest_primes(name, hint, @scope, @statement)
-      is_made_up = hint != name and not @given.has(name)
+      proof if hint is some(wanted) { only_its_meaning_is_hidden(wanted, body, @scope.names, 1) }
+      name: Text = if hint is some(wanted) and not @outline.has_need(at - 1, @meaning(wanted)) {
+        wanted
+      } else {
+        @prime(hint) else @make_up_name(sort)
+      }
 
-      proof unused_name_hides_nothing(name, body, @scope, 1)
-      proof stays_visible(name, body, @scope, 0)
-      proof if hint is some(wanted) { hiding_is_unwritable(wanted, body, @scope) }
+      proof unused_name_hides_nothing(name, body, @scope.names, 1)
+      proof stays_visible(name, body, @scope.names, 0)
+      proof if hint is some(wanted) { hiding_is_unwritable(wanted, body, @scope.names) }
       @scope.push(name)
       @sorts.push(sort)
-      @usual.push(usual)
-      if is_made_up { @made_up.add(name) }
       named_body = @name_term(body, at - 1)
-      _ = @scope.pop()
+      @scope.pop()
       _ = @sorts.pop()
-      @usual.pop()
-      if is_made_up { @made_up.swap_remove(name) }
       :binder(kind, name, named_sort, named_body)
     }
   }
 }
 
-// `at` is the binder's position in the outline.
-fn Namer.usual_name(self, hint: Text?, body: ProofOnly<Term>, at: Int) -> Text? {
-  proved require @outline.is_binder_at(at, hint, body, @scope.size)
-  proved require @knows_usual_names() and is_visible(body, @scope, 1)
-  proved require hint is not some(name) or is_given(name, @statement)
-  claim result == usual_name_of(hint, body, @scope, @usual.names)
-  claim result == hint or every other: Text {
-    if is_primed(other, hint) and not @scope.has(other) and is_harmless(other, body) {
+// Returns what a name stands for in the scope, which is what a new binder with it would hide.
+fn Namer.meaning(self, name: Text) -> Need {
+  claim result == meaning(name, @scope.names)
+
+  if @scope.find_last(name) is some(outer) { :variable(outer) } else { :constant(name) }
+}
+
+// Returns the hint's first primed name that's free.
+fn Namer.prime(self, hint: Text?) -> Text? {
+  proved require @knows_given_names()
+  claim if result is some(name) {
+    is_primed(name, hint) and is_unused(name, @scope.names, @statement)
+  }
+
+  claim every other: Text {
+    if is_primed(other, hint) and is_unused(other, @scope.names, @statement) {
       result is some(name) and name.size <= other.size
     }
   }
 
-  claim if result != hint and result is some(name) {
-    is_primed(name, hint)
-      and is_harmless(name, body)
-      and (not @scope.has(name)
-        or (@conventions.has_primed_name() and not is_given(name, @statement)))
-  }
-
-  wanted = try hint
-  proof only_its_meaning_is_hidden(wanted, body, @scope, 1)
-  proof constants_are_needs(body, @scope.size + 1)
-  hidden: Need = if @usual.find_last(wanted) is some(outer) {
-    :variable(outer)
-  } else {
-    :constant(wanted)
-  }
-
-  if not @outline.has_need(at - 1, hidden) { return wanted }
-  primed(wanted).first_where(name => {
-    @usual.find_last(name) is none
-      and not @outline.has_need(at - 1, :constant(name))
-      and not @outline.has_rival(at, name)
-  })
-}
-
-// Only under a letters file can the usual name be taken. The one in its place has to be free, since
-// one that's also a hint could begin a new list, and a letters file mustn't change the lists.
-fn Namer.name_from_hint(self, hint: Text?, usual: Text?) -> Text? {
-  proved require @knows_used_names()
-  claim match usual {
-    none => result is none
-    some(name) => if is_given(name, @statement) or not @scope.has(name) {
-      result == name
-    } else {
-      (result is not some(free) or (is_primed(free, hint) and is_unused(free, @scope, @statement)))
-        and every other: Text {
-          if is_primed(other, hint) and is_unused(other, @scope, @statement) {
-            result is some(free) and free.size <= other.size
-          }
-        }
-    }
-  }
-
-  name = try usual
-  if not @made_up.has(name) { return name }
-  primed(try hint).first_where(other => is_free(other, @given, @made_up))
+  primed(try hint).first_where(name => is_free(name, @given, @scope))
 }
 
 fn Namer.make_up_name(edit self, sort: Term) -> Text {
-  proved require @knows_used_names()
-  claim is_unused(result, @scope, @statement)
-  claim if result.ends_with("'") { @conventions.has_primed_name() }
+  proved require @knows_given_names()
+  claim is_unused(result, @scope.names, @statement)
   claim if @conventions.has_match(sort, @sorts) {
     any position, entry in @conventions.entries {
       @conventions.is_closest(position, sort, @sorts)
-        and is_picked(result, entry.names, @scope, @statement)
+        and is_picked(result, entry.names, @scope.names, @statement)
     }
   }
 
@@ -405,12 +348,12 @@ fn Namer.make_up_name(edit self, sort: Term) -> Text {
 
 // Returns the first choice that's free, or else the first with a number.
 fn Namer.pick(edit self, choices: [Text]) -> Text {
-  proved require @knows_used_names() and not choices.is_empty()
-  claim is_unused(result, @scope, @statement) and is_picked(result, choices, @scope, @statement)
-  claim if result.ends_with("'") { choices.has(result) }
+  proved require @knows_given_names() and not choices.is_empty()
+  claim is_unused(result, @scope.names, @statement)
+    and is_picked(result, choices, @scope.names, @statement)
 
   for letter in choices {
-    if is_free(letter, @given, @made_up) { return letter }
+    if is_free(letter, @given, @scope) { return letter }
   }
 
   edit number = @numbers.get_or_insert(choices[0], 0)
@@ -419,7 +362,7 @@ fn Namer.pick(edit self, choices: [Text]) -> Text {
 
     number = number.checked_add(1) else out_of_numbers()
     numbered = "{choices[0]}{number}"
-    if is_free(numbered, @given, @made_up) { return numbered }
+    if is_free(numbered, @given, @scope) { return numbered }
   }
 }
 
@@ -427,7 +370,7 @@ fn Namer.pick(edit self, choices: [Text]) -> Text {
 // gets this far.
 fn out_of_numbers() -> never { panic("a letter has had every number") }
 
-// A letter avoids the hints too, so that it's never the reason why one is dropped.
-fn is_free(name: Text, given: Given, made_up: Set<Text>) -> Bool {
-  not made_up.has(name) and not given.has(name)
+// A made-up name avoids the hints too, so that it's never the reason why one is dropped.
+fn is_free(name: Text, given: Given, scope: NameStack) -> Bool {
+  scope.find_last(name) is none and not given.has(name)
 }

@@ -68,21 +68,21 @@ test "an enclosing binder's name is skipped, even if it isn't needed" {
   expect names("∀ x' x x_2 : S, x") == "x' x x''"
 }
 
-test "a primed name is used even if it's a hint or a constant where that does no harm" {
-  expect names("P x' ∧ ∀ x x_2 : S, x < x_2") == "x x'"
-  expect names("∀ x : S, ∀ x_2 : Fin x', x < x_2") == "x x'"
-  expect names("∀ x : S, (∃ x_2 : S, x < x_2) ∧ ∃ x' : S, x < x'") == "x x' x'"
-  expect names("∀ x x_2 : S, x < x_2 ∧ ∀ x' : S, x < x'") == "x x' x'"
-  expect names("∀ x x_2 : S, ∀ x' : Fin x_2, x") == "x x' x'"
+test "a primed name is skipped if it's a hint or a constant anywhere in the statement" {
+  expect names("P x' ∧ ∀ x x_2 : S, x < x_2") == "x x''"
+  expect names("∀ x : S, ∀ x_2 : Fin x', x < x_2") == "x x''"
+  expect names("∀ x : S, (∃ x_2 : S, x < x_2) ∧ ∃ x' : S, x < x'") == "x x'' x'"
+  expect names("∀ x x_2 : S, x < x_2 ∧ ∀ x' : S, x < x'") == "x x'' x'"
+  expect names("∀ x x_2 : S, ∀ x' : Fin x_2, x") == "x x'' x'"
 }
 
-test "an enclosing binder whose hint clashed doesn't hold on to that hint" {
-  expect names("∀ e'_2 : S, e' ∧ ∀ e_2 : S, e") == "e'' e'"
+test "a hint that clashed isn't free for another variable" {
+  expect names("∀ e'_2 : S, e' ∧ ∀ e_2 : S, e") == "e'' e'''"
 }
 
-test "a variable that a letters file moves takes only a free name" {
+test "a primed name is skipped if an enclosing binder has it from a letters file" {
   expect names("∀ _a n n_2 n'' : S, n", "n' : S") == "n' n n''' n''"
-  expect names("∀ _a n n_2 n_3 : S, n ∧ ∀ n'' : S, 0", "n' : S") == "n' n n''' n'' n''"
+  expect names("∀ _a n n_2 n_3 : S, n ∧ ∀ n'' : S, 0", "n' : S") == "n' n n''' n'1 n''"
   expect names("∀ _a _b _c n n_2 : S, n", "n' n'' n''' t : S") == "n' n'' n''' n t"
 }
 

@@ -10,7 +10,7 @@ pub spec fn is_primed(name: Text, hint: Text?) -> Bool {
 // Returns them in the order to try them.
 pub fn primed(hint: Text) -> [Text; 3] {
   claim every name: Text { result.has(name) == is_primed(name, hint) }
-  claim every at, name in result { name.size == hint.size + at + 1 and name.ends_with("'") }
+  claim every at, name in result { name.size == hint.size + at + 1 }
 
   ["{hint}'", "{hint}''", "{hint}'''"]
 }

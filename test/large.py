@@ -226,7 +226,7 @@ expect_times_to_add(
 )
 
 
-def with_rivals(depth, part):
+def with_primes_taken(depth, part):
     """Each outer hint clashes, and loses its primed names to binders that come after the part."""
     variables = [f"v{n}" for n in range(depth)]
     uses = " + ".join(variables)
@@ -238,7 +238,7 @@ def with_rivals(depth, part):
 
 expect_times_to_add(
     "catalog",
-    nestings={"hints whose primes are wanted inside": with_rivals},
+    nestings={"hints whose primes are wanted inside": with_primes_taken},
     parts={"binders with a primed hint": lambda times: doubled("(∀ e' e'' e''' : S, e')", times)},
     depth=2000,
     size=16,

@@ -19,24 +19,10 @@ spec fn is_collected(term: Term, given: Given) -> Bool {
   }
 }
 
-spec fn Namer.knows_used_names(self) -> Bool {
+spec fn Namer.knows_given_names(self) -> Bool {
   every name: Text {
     @given.constants.has(name) == has_constant(@statement, name)
       and @given.hints.has(name) == has_hint(@statement, name)
-      and @made_up.has(name) == (@scope.has(name) and not is_given(name, @statement))
-  }
-}
-
-// A variable's usual name is always in the scope. It can only be another variable's if it isn't
-// given, and the letters file has a name that ends in a prime.
-spec fn Namer.knows_usual_names(self) -> Bool {
-  @usual.names.size == @scope.size and every at, name in @scope {
-    @usual.names[at] == name
-      or (not is_given(name, @statement) and match @usual.names[at] {
-        some(usual) =>
-          @conventions.has_primed_name() and not is_given(usual, @statement) and @scope.has(usual)
-        none => @conventions.has_primed_name() or not name.ends_with("'")
-      })
   }
 }
 
@@ -69,21 +55,8 @@ spec fn is_visible(term: Term, scope: [Text], depth: Int) -> Bool {
   }
 }
 
-// What a name stands for in this scope, which is what a new binder with it would hide.
 spec fn meaning(name: Text, scope: [Text]) -> Need {
   if scope.find_last(name) is some(outer) { :variable(outer) } else { :constant(name) }
-}
-
-proof fn constants_are_needs(term: Term, binders: Int) {
-  claim every name: Text {
-    needs(term, binders, :constant(name)) == has_constant(term, name)
-  }
-}
-
-proof fn rivals_are_hints(term: Term, index: Int) {
-  claim every name: Text {
-    if needs_under(term, index, name) { has_hint(term, name) }
-  }
 }
 
 proof fn nothing_hidden_at_first(term: Term, depth: Int) { claim is_visible(term, [], depth) }

@@ -29,31 +29,11 @@ spec fn is_at(symbols: [Symbol], at: Int, term: Term, binders: Int) -> Bool {
       and is_at(symbols, at - 1, right, binders)
       and is_at(symbols, start_of(symbols, at - 1) - 1, left, binders)
       and symbol.start == start_of(symbols, start_of(symbols, at - 1) - 1)
-    :binder(_, hint, sort, body) => symbol.need is none
-      and are_rivals(symbol.rivals, hint, body)
+    :binder(_, _, sort, body) => symbol.need is none
       and is_at(symbols, at - 1, body, binders + 1)
       and is_at(symbols, start_of(symbols, at - 1) - 1, sort, binders)
       and symbol.start == start_of(symbols, start_of(symbols, at - 1) - 1)
   }
-}
-
-spec fn are_rivals(rivals: [Text], hint: Text?, body: Term) -> Bool {
-  every name: Text {
-    rivals.has(name) == (is_primed(name, hint) and needs_under(body, 0, name))
-  }
-}
-
-// Whether `term`, under binders with these hints, makes the name a rival of one of them.
-spec fn is_rival(name: Text, variable: Int, hints: [Text?], term: Term) -> Bool {
-  index = hints.size - 1 - variable
-  hints.get(variable) is some(hint)
-    and is_primed(name, hint)
-    and (needs_under(term, index, name)
-      or (is_inside(name, variable, hints) and has_variable(term, index)))
-}
-
-spec fn is_inside(name: Text, variable: Int, hints: [Text?]) -> Bool {
-  any at, hint in hints { at > variable and hint == name }
 }
 
 spec fn start_of(symbols: [Symbol], at: Int) -> Int { symbols.get(at)?.start else 0 }
