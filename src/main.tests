@@ -553,6 +553,22 @@ test "a letters file's fault is reported, ahead of any in the archive" with scen
   })
 }
 
+test "an option that's given twice is refused" with scenarios {
+  (option, arguments) = each(
+    ("--letters", "archive --letters house.letters --letters mine.letters"),
+    ("--letters", "--letters=house.letters archive --letters house.letters"),
+    ("--max-symbols", "archive --max-symbols 1 --letters mine.letters --max-symbols=100"),
+  )
+  with_tool(() => {
+    write_file("archive", "nameless 1\n0 const Group\n1 forall _ 0 0\ntheorem t 1\nend\n")
+    write_file("house.letters", "G H : Group\n")
+    write_file("mine.letters", "a b : carrier _\n")
+    refused = run_command("catalog {arguments}")
+    expect refused.exit_code == 2 and refused.stdout == ""
+    expect refused.stderr.contains("{option} was given twice")
+  })
+}
+
 test "the help describes a letters file, with an example" with scenarios {
   with_tool(() => {
     help = run_command("catalog --help").stdout
