@@ -47,6 +47,8 @@ None.
   owner has confirmed that.
 - The letters file is read and checked in full before the archive is opened, so its faults come
   first. If both files are `-`, neither is read.
+- An option that's given twice is refused even if it has the same value, and before any file is
+  read. But `--help` prints the help as soon as it's met, so a second one is never seen.
 - A hint may hide a name that isn't needed in its scope, as in `∀ x : S, P x → ∀ x : S, Q x`.
 - Neighboring binders of one kind and sort are listed together, unless the sort has a binder or
   mentions the earlier variable's name. Going inward, a variable whose name is already in the list

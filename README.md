@@ -33,7 +33,7 @@ counts at each use. Its names and numerals may take 100 bytes for each symbol th
 MB by default, where a variable counts as its hint. A line that fails the encoder's check is left
 out too, though that would be a bug. Both commands exit with 2, and print nothing, if the file can't
 be read or a line of it is malformed. They exit with 101 if the output can't be written, or with 141
-if it's a pipe that was closed.
+if it's a pipe that was closed. An option that's given twice is refused with 2 as well.
 
 Only LF or CR LF ends a line. In every kind of file, a *stray break* makes its line malformed, even
 in a comment. That's a carriage return (CR) anywhere else, or U+0085, U+2028 or U+2029. The first

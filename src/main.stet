@@ -139,6 +139,6 @@ fn main() -> u8 {
 
   claim never uses Stdout except [print_catalog, print_archive, cli.read, cli.report]
 
-  options = cli.read<Options>("theorems") catch e { return cli.report(e) }
+  options = cli.read<Options>("theorems", reject_repeats: true) catch e { return cli.report(e) }
   run(options.command) catch e { io.report(2, "theorems: {system.unquoted_line(e.message)}") }
 }
