@@ -194,6 +194,32 @@ test "catalog prints what encode stored" with scenarios {
   })
 }
 
+test "an archive that was written from `1 000 000` or `--i` still opens" with scenarios {
+  stored = """
+    nameless 1
+    0 const Nat
+    1 var 0
+    2 num 1
+    3 num 000
+    4 apply 2 3
+    5 apply 4 3
+    6 lt 1 5
+    7 forall n 0 6
+    8 const i
+    9 neg 8
+    10 neg 9
+    theorem million 7
+    theorem signs 10
+    end
+
+    """
+  with_tool(() => {
+    printed = run_command("catalog -", input: stored)
+    expect printed == CommandResult { stdout: "million: ∀ n : Nat, n < (1) 000 000\nsigns: - -i\n" }
+    expect run_command("encode -", input: printed.stdout) == CommandResult { stdout: stored }
+  })
+}
+
 test "a theorem that can't be printed is reported, and the rest are printed" with scenarios {
   with_tool(() => {
     expect run_command("catalog -", input: mixed) == CommandResult {

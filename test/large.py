@@ -61,6 +61,8 @@ levels = DEEPEST - 1
 expect_round_trip("deep on the left", "t: a" + " + a" * levels + "\n")
 expect_round_trip("deep on the right", "t: " + "p → " * levels + "p\n")
 expect_round_trip("deep in prefixes", "t: " + "¬" * levels + "p\n")
+expect_round_trip("deep in negatives", "t: " + "- " * (levels - 1) + "-i\n")
+expect_round_trip("deep in numerals", f"t: {'(2) (' * (levels - 1)}(2) 2{')' * (levels - 1)}\n")
 expect_round_trip("deep in sorts", "t: " + "∀ x : " * levels + "S" + ", x" * levels + "\n")
 
 # The stack isn't covered by any proof, so these take the other recursions to the limit too.
@@ -78,6 +80,9 @@ parts = " ∧ ".join(doubled("a", times) for times in (18, 17, 16, 15, 13, 8, 4,
 million = f"¬a ∧ a ∧ {parts}"
 assert sum(million.count(symbol) for symbol in "a+∧¬") == 1_000_000
 expect_round_trip("a million symbols", f"t: {million}\n")
+
+applied = f"t: {doubled('(2) (- -2)', 17)} + ({doubled('(2) (- -2)', 15)})\n"
+expect_round_trip("nearly a million symbols in numerals and negatives", applied)
 
 # This is at both limits at once.
 words = million.count("a")
