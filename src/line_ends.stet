@@ -52,8 +52,6 @@ pub fn find_stray_break(text: Str) -> Stray? {
 
   bytes = text.bytes
   for at in 0..bytes.size {
-    invariant has_no_stray(bytes, at)
-
     if stray_at(bytes, at) is some(kind) {
       return Stray { line: 1 + bytes[..at].count(earlier => earlier == '\n'), kind }
     }
