@@ -634,3 +634,131 @@ test "the demos print what README.md shows" with scenarios {
     ]
   })
 }
+
+test "a variable with no hint is named from its sort's built-in letters" with scenarios {
+  with_tool(() => {
+    expect catalog_of([
+      "numbers: ∀ _a : Int, ∀ _b : Rat, ∀ _c : Complex, ∀ _d : Real, F _a _b _c _d",
+      "logic: ∀ _a : Bool, ∀ _b : Prop, ∀ _c : Nat → Nat → Prop, ∀ _d : (Nat → Prop) → Nat,"
+        + " F _a _b _c _d",
+      "types: ∀ _a : Type, ∀ _b : Set _a, ∀ _c : List _a, ∀ _d : _a, ∀ _e : Ω, F _b _c _d _e",
+      "rising: (∀ _a _b : Group, _a = _b) ∧ ∀ _a _b : Group, _a = g2 _b",
+    ])
+      == [
+        "numbers: ∀ i : Int, ∀ q : Rat, ∀ z : Complex, ∀ x : Real, F i q z x",
+        "logic: ∀ b : Bool, ∀ p : Prop, ∀ P : Nat → Nat → Prop, ∀ f : (Nat → Prop) → Nat, F b p P f",
+        "types: ∀ α : Type, ∀ A : Set α, ∀ xs : List α, ∀ x : α, ∀ y : Ω, F A xs x y",
+        "rising: (∀ g g1 : Group, g = g1) ∧ ∀ g g3 : Group, g = g2 g3",
+      ]
+  })
+}
+
+test "a statement has just the parentheses that it needs" with scenarios {
+  with_tool(() => {
+    expect catalog_of([
+      "spare: ((a - b) - c) = (d * (e ^ (f ^ 2)))",
+      "needed: ((a → b) → c) ↔ ((a - (b - c)) = ((f ∘ g) (-1)))",
+      "chain: (a = b) = (c < d)",
+      "last: p ∧ (∀ x : S, (q ∨ r))",
+      "middle: (p ∧ (∀ x : S, q)) ∨ r",
+      "prefixes: (¬(x ∈ A)) ∧ ((¬p) = (2 ^ (-n)))",
+    ])
+      == [
+        "spare: a - b - c = d * e ^ f ^ 2",
+        "needed: (a → b) → c ↔ a - (b - c) = (f ∘ g) (-1)",
+        "chain: (a = b) = (c < d)",
+        "last: p ∧ ∀ x : S, q ∨ r",
+        "middle: p ∧ (∀ x : S, q) ∨ r",
+        "prefixes: ¬x ∈ A ∧ (¬p) = 2 ^ -n",
+      ]
+  })
+}
+
+test "theorems keep their order and digits, and variables that can't share a sort stay apart"
+    with scenarios {
+  lines: List<Text> = [
+    "t: ∀ x : x, ∀ y : x, P y",
+    "t: ∀ f : ∀ n : Nat, Fin n, ∀ g : ∀ n : Nat, Fin n, f = g",
+    "agent: 007 ≠ 7",
+  ]
+  with_tool(() => { expect catalog_of(lines) == lines })
+}
+
+test "a shared symbol counts toward the limit at each use" with scenarios {
+  stored = """
+    nameless 1
+    0 num 1
+    1 add 0 0
+    2 add 1 1
+    3 neg 2
+    theorem eight 3
+    theorem seven 2
+    end
+
+    """
+  with_tool(() => {
+    expect run_command("catalog - --max-symbols 7", input: stored) == CommandResult {
+      exit_code: 1,
+      stdout: "seven: 1 + 1 + (1 + 1)\n",
+      stderr: "theorems: eight is left out: it has more than 7 symbols (see --max-symbols)\n",
+    }
+  })
+}
+
+test "the limit on names counts bytes, and not characters" with scenarios {
+  name = "α".repeat(50)
+  stored = "nameless 1\n0 const {name}\n1 const {name}a\ntheorem over 1\ntheorem fits 0\nend\n"
+  with_tool(() => {
+    expect run_command("catalog - --max-symbols 1", input: stored) == CommandResult {
+      exit_code: 1,
+      stdout: "fits: {name}\n",
+      stderr: "theorems: over is left out: its names and numerals take more than 100 bytes"
+        + " (see --max-symbols)\n",
+    }
+  })
+}
+
+test "nothing is printed from an archive that has no end" with scenarios {
+  with_tool(() => {
+    write_file("cut.archive", "nameless 1\n0 const p\ntheorem t 0\n")
+    expect run_command("catalog cut.archive")
+      == refusal("cut.archive:3: there's no 'end', so the archive may have been cut short")
+  })
+}
+
+test "encode shares what theorems have in common, and skips a byte order mark" with scenarios {
+  source = """
+    \u{feff}# Shared parts
+    t: ∀ a : Nat, ∃ _b : Nat, a + 1 = _b
+    u: ∀ a : Nat, ∃ c : Nat, (a + 1) = c
+
+    """
+  stored = """
+    nameless 1
+    0 const Nat
+    1 var 1
+    2 num 1
+    3 add 1 2
+    4 var 0
+    5 eq 3 4
+    6 exists _ 0 5
+    7 forall a 0 6
+    8 exists c 0 5
+    9 forall a 0 8
+    theorem t 7
+    theorem u 9
+    end
+
+    """
+  with_tool(() => {
+    expect run_command("encode -", input: source) == CommandResult { stdout: stored }
+  })
+}
+
+test "encode refuses a chain of comparisons" with scenarios {
+  with_tool(() => {
+    write_file("range.txt", "fine: 0 ≤ x ∧ x < 1\nchained: 0 ≤ x < 1\n")
+    expect run_command("encode range.txt")
+      == refusal("range.txt:2: '<' after '≤' needs parentheses")
+  })
+}
