@@ -6,8 +6,10 @@ import ./grammar {
   Written, has_fewest_parentheses, is_grammatical, lists_no_name_twice, reading, spelling,
 }
 import ./legacy { Checker }
-import ./naming {
-  Named, follows_conventions, keeps_hints, makes_up_unused_names, means, primes_hints,
+import ./named { Named }
+import ./naming
+import ./naming_rules {
+  follows_conventions, keeps_hints, makes_up_unused_names, means, primes_hints,
 }
 import ./printer
 import ./renaming { differ_only_in_made_up_names, namings_print_alike }

@@ -2,7 +2,7 @@
 //
 // It says which ways of writing a statement are right, and not how to find one, so that it doesn't
 // share the printer's mistakes. grammar.tests compares it with the encoder.
-import ./naming { Named }
+import ./named { Named }
 import ./syntax { Binder, Grouping, Infix, Prefix }
 
 // A statement with its parentheses. A binder that `is_listed` leaves its sort to the binder that's

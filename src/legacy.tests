@@ -1,7 +1,8 @@
 import random
 import ./archive
 import ./conventions { Conventions }
-import ./naming { Named, choose_names }
+import ./named { Named }
+import ./naming { choose_names }
 import ./printer
 import ./statements { archive_with_clashes, random_archive }
 import ./term { Term }

@@ -5,7 +5,7 @@ import ./grammar {
   Written, bare, has_binder, is_best_form, is_grammatical, is_in_list, lists_no_name_twice,
   pair_count, reading, spelling, spelling_after_symbol, takes_in,
 }
-import ./naming { Named }
+import ./named { Named }
 import ./syntax { Binder, Infix, Prefix }
 
 // Where an expression stands. It needs a level of at least `lowest`, and the operator that comes

@@ -2,7 +2,8 @@
 part proofs/renaming
 
 import ./grammar { Written }
-import ./naming { Named, hides, is_given, makes_up_unused_names, means }
+import ./named { Named }
+import ./naming_rules { hides, is_given, makes_up_unused_names, means }
 import ./printer { Place, bracketed, can_share, joins_next, listed, printed_form }
 import ./term { Term }
 

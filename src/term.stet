@@ -24,6 +24,25 @@ pub spec fn is_closed(term: Term, binders: Int) -> Bool {
   }
 }
 
+pub spec fn has_hint(term: Term, name: Text) -> Bool {
+  match term {
+    :variable(_) | :constant(_) | :numeral(_) => false
+    :prefix(_, operand) => has_hint(operand, name)
+    :infix(_, left, right) => has_hint(left, name) or has_hint(right, name)
+    :binder(_, hint, sort, body) => hint == name or has_hint(sort, name) or has_hint(body, name)
+  }
+}
+
+pub spec fn has_constant(term: Term, name: Text) -> Bool {
+  match term {
+    :variable(_) | :numeral(_) => false
+    :constant(constant) => constant == name
+    :prefix(_, operand) => has_constant(operand, name)
+    :infix(_, left, right) | :binder(_, _, left, right) =>
+      has_constant(left, name) or has_constant(right, name)
+  }
+}
+
 pub spec fn symbol_count(term: Term) -> Int {
   claim result >= 1
 

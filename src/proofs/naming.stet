@@ -2,16 +2,6 @@
 // term, which have no names yet.
 part of naming
 
-spec fn has_constant(term: Term, name: Text) -> Bool {
-  match term {
-    :variable(_) | :numeral(_) => false
-    :constant(constant) => constant == name
-    :prefix(_, operand) => has_constant(operand, name)
-    :infix(_, left, right) | :binder(_, _, left, right) =>
-      has_constant(left, name) or has_constant(right, name)
-  }
-}
-
 spec fn is_collected(term: Term, given: Given) -> Bool {
   every name: Text {
     (not has_constant(term, name) or given.constants.has(name))
@@ -23,19 +13,6 @@ spec fn Namer.knows_given_names(self) -> Bool {
   every name: Text {
     @given.constants.has(name) == has_constant(@statement, name)
       and @given.hints.has(name) == has_hint(@statement, name)
-  }
-}
-
-pub spec fn hides(name: Text, term: Term, scope: [Text], depth: Int) -> Bool {
-  match term {
-    :variable(index) =>
-      0 <= index - depth < scope.size and scope[scope.size - 1 - (index - depth)] == name
-    :constant(constant) => constant == name
-    :numeral(_) => false
-    :prefix(_, operand) => hides(name, operand, scope, depth)
-    :infix(_, left, right) => hides(name, left, scope, depth) or hides(name, right, scope, depth)
-    :binder(_, _, sort, body) =>
-      hides(name, sort, scope, depth) or hides(name, body, scope, depth + 1)
   }
 }
 
