@@ -6,26 +6,12 @@ import ./letters
 import ./name_stack { NameStack }
 import ./named { Named }
 import ./naming_rules {
-  follows_conventions, hides, is_innermost, is_picked, is_unused, is_unwritable, keeps_hints,
-  makes_up_unused_names, means, primes_hints,
+  follows_conventions, hides, is_given, is_innermost, is_picked, is_unused, is_unwritable,
+  keeps_hints, makes_up_unused_names, means, primes_hints,
 }
 import ./outline { Need, Outline, needs }
 import ./primes { is_primed, primed }
-import ./term { Term, deepest, has_constant, has_hint, is_closed, level_count }
-
-// The names that come with a statement.
-data Given { constants: Set<Text> = Set(), hints: Set<Text> = Set() }
-
-// A walk through one statement.
-data Namer {
-  statement: ProofOnly<Term>,
-  outline: Outline,
-  given: Given,
-  conventions: read Conventions,
-  scope: NameStack = NameStack(),
-  sorts: List<read Term> = [],      // The sort of each variable in the scope.
-  numbers: Map<Text, Int> = Map(),  // The last one that each letter got, so none is tried twice.
-}
+import ./term { Term, deepest, has_constant, is_closed, level_count }
 
 pub fn choose_names(statement: Term, conventions: Conventions) -> Named {
   proved require is_closed(statement, 0) and level_count(statement) <= deepest
@@ -50,8 +36,8 @@ pub fn choose_names(statement: Term, conventions: Conventions) -> Named {
   claim terminates
   claim never panics except [out_of_numbers, "deep recursion"]
 
-  var given = Given {}
-  given.collect(statement)
+  var given = Set<Text>()
+  add_given_names(statement, edit given)
   proof nothing_hidden_at_first(statement, 0)
   var namer = Namer {
     statement: proof_only(statement),
@@ -64,31 +50,36 @@ pub fn choose_names(statement: Term, conventions: Conventions) -> Named {
   namer.name_term(statement, root)
 }
 
-fn Given.has(self, name: Text) -> Bool { @hints.has(name) or @constants.has(name) }
-
-fn Given.collect(edit self, term: Term) {
+fn add_given_names(term: Term, edit given: Set<Text>) {
   claim every name: Text {
-    @constants.has(name) == ((old @constants).has(name) or has_constant(term, name))
-  }
-
-  claim every name: Text {
-    @hints.has(name) == ((old @hints).has(name) or has_hint(term, name))
+    given.has(name) == ((old given).has(name) or is_given(name, term))
   }
 
   match term {
     :variable(_) | :numeral(_) => {}
-    :constant(name) => @constants.add(name)
-    :prefix(_, operand) => @collect(operand)
+    :constant(name) => given.add(name)
+    :prefix(_, operand) => add_given_names(operand, edit given)
     :infix(_, left, right) => {
-      @collect(left)
-      @collect(right)
+      add_given_names(left, edit given)
+      add_given_names(right, edit given)
     }
     :binder(_, hint, sort, body) => {
-      if hint is some(name) { @hints.add(name) }
-      @collect(sort)
-      @collect(body)
+      if hint is some(name) { given.add(name) }
+      add_given_names(sort, edit given)
+      add_given_names(body, edit given)
     }
   }
+}
+
+// A walk through one statement.
+data Namer {
+  statement: ProofOnly<Term>,
+  outline: Outline,
+  given: Set<Text>,  // The statement's hints and constants.
+  conventions: read Conventions,
+  scope: NameStack = NameStack(),
+  sorts: List<read Term> = [],      // The sort of each variable in the scope.
+  numbers: Map<Text, Int> = Map(),  // The last one that each letter got, so none is tried twice.
 }
 
 // `at` is the term's position in the statement's outline.
@@ -201,6 +192,6 @@ fn Namer.pick(edit self, choices: [Text]) -> Text {
 fn out_of_numbers() -> never { panic("a letter has had every number") }
 
 // A made-up name avoids the hints too, so that it's never the reason why one is dropped.
-fn is_free(name: Text, given: Given, scope: NameStack) -> Bool {
+fn is_free(name: Text, given: Set<Text>, scope: NameStack) -> Bool {
   scope.find_last(name) is none and not given.has(name)
 }

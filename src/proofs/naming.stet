@@ -2,18 +2,12 @@
 // term, which have no names yet.
 part of naming
 
-spec fn is_collected(term: Term, given: Given) -> Bool {
-  every name: Text {
-    (not has_constant(term, name) or given.constants.has(name))
-      and (not has_hint(term, name) or given.hints.has(name))
-  }
+spec fn is_collected(term: Term, given: Set<Text>) -> Bool {
+  every name: Text { not is_given(name, term) or given.has(name) }
 }
 
 spec fn Namer.knows_given_names(self) -> Bool {
-  every name: Text {
-    @given.constants.has(name) == has_constant(@statement, name)
-      and @given.hints.has(name) == has_hint(@statement, name)
-  }
+  every name: Text { @given.has(name) == is_given(name, @statement) }
 }
 
 // Whether the scope's names hide none of the constants or the scope's variables that the term uses.
