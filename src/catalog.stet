@@ -9,7 +9,7 @@ import ./legacy { Checker }
 import ./named { Named }
 import ./naming
 import ./naming_rules {
-  follows_conventions, keeps_hints, makes_up_unused_names, means, primes_hints,
+  drops_no_usable_hint, follows_conventions, means, primes_hints, uses_hints_or_free_names,
 }
 import ./printer
 import ./renaming { differ_only_in_made_up_names, namings_print_alike }
@@ -29,8 +29,8 @@ spec fn is_entry(line: Str, name: Str, statement: Term, conventions: Conventions
       and has_fewest_parentheses(written)
       and lists_no_name_twice(written)
       and means(reading(written), [], statement)
-      and keeps_hints(reading(written), [], statement)
-      and makes_up_unused_names(reading(written), [], statement, statement)
+      and drops_no_usable_hint(reading(written), [], statement)
+      and uses_hints_or_free_names(reading(written), [], statement, statement)
       and primes_hints(reading(written), [], statement, statement)
       and follows_conventions(reading(written), [], [], statement, statement, conventions)
   }
@@ -55,9 +55,9 @@ pub proof fn letters_change_only_made_up_names(
 
   prove every one: Named, other: Named {
     if means(one, [], statement)
-        and makes_up_unused_names(one, [], statement, statement)
+        and uses_hints_or_free_names(one, [], statement, statement)
         and means(other, [], statement)
-        and makes_up_unused_names(other, [], statement, statement) {
+        and uses_hints_or_free_names(other, [], statement, statement) {
       differ_only_in_made_up_names(
         printer.printed_form(one),
         printer.printed_form(other),

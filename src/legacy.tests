@@ -204,14 +204,14 @@ fn with_other_hints(term: Term, edit rng: random.Rng) -> Term {
   }
 }
 
-fn is_free_in(named: Named, name: Str) -> Bool {
+fn needs_name(named: Named, name: Str) -> Bool {
   match named {
     :name(word) => word == name
     :numeral(_) => false
-    :prefix(_, operand) => is_free_in(operand, name)
-    :infix(_, left, right) => is_free_in(left, name) or is_free_in(right, name)
+    :prefix(_, operand) => needs_name(operand, name)
+    :infix(_, left, right) => needs_name(left, name) or needs_name(right, name)
     :binder(_, bound, sort, body) =>
-      is_free_in(sort, name) or (bound != name and is_free_in(body, name))
+      needs_name(sort, name) or (bound != name and needs_name(body, name))
   }
 }
 
@@ -224,7 +224,7 @@ fn drops_a_hint(term: Term, named: Named, made_up: [Text]) -> Bool {
       drops_a_hint(left, named_left, made_up) or drops_a_hint(right, named_right, made_up)
     (:binder(_, hint, sort, body), :binder(_, name, named_sort, named_body)) => {
       if hint is some(wanted) and wanted != name {
-        if made_up.has(wanted) or not is_free_in(named_body, wanted) { return true }
+        if made_up.has(wanted) or not needs_name(named_body, wanted) { return true }
       }
 
       var inside = made_up.filter(other => other != name)

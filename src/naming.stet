@@ -6,8 +6,8 @@ import ./letters
 import ./name_stack { NameStack }
 import ./named { Named }
 import ./naming_rules {
-  follows_conventions, hides, is_given, is_innermost, is_picked, is_unused, is_unwritable,
-  keeps_hints, makes_up_unused_names, means, primes_hints,
+  drops_no_usable_hint, follows_conventions, hides, is_free, is_given, is_innermost, is_picked,
+  is_unwritable, means, primes_hints, uses_hints_or_free_names,
 }
 import ./outline { Need, Outline, needs }
 import ./primes { is_primed, primed }
@@ -19,11 +19,11 @@ pub fn choose_names(statement: Term, conventions: Conventions) -> Named {
   // No name hides a variable or a constant that's needed inside its scope.
   claim means(result, [], statement)
 
-  // The author's hint is kept whenever it causes no clash.
-  claim keeps_hints(result, [], statement)
+  // The author's hint is kept whenever it causes no clash. Any other name, primed or not, is free.
+  claim uses_hints_or_free_names(result, [], statement, statement)
 
-  // No made-up name, primed or not, is a constant or a hint anywhere in the statement.
-  claim makes_up_unused_names(result, [], statement, statement)
+  // No hint is dropped if the statement could have been written with it.
+  claim drops_no_usable_hint(result, [], statement)
 
   // A hint that clashes gets one to three primes, unless none of those names is free.
   claim primes_hints(result, [], statement, statement)
@@ -89,8 +89,9 @@ fn Namer.name_term(edit self, term: Term, at: Int) -> Named {
   proved require is_collected(term, @given) and is_visible(term, @scope.names, 0)
   proved require @knows_given_names() and @sorts.size == @scope.names.size
   claim @scope.names == old @scope.names and @sorts == old @sorts
-  claim means(result, old @scope.names, term) and keeps_hints(result, old @scope.names, term)
-  claim makes_up_unused_names(result, old @scope.names, term, @statement)
+  claim means(result, old @scope.names, term)
+  claim drops_no_usable_hint(result, old @scope.names, term)
+  claim uses_hints_or_free_names(result, old @scope.names, term, @statement)
   claim primes_hints(result, old @scope.names, term, @statement)
   claim follows_conventions(result, old @scope.names, old @sorts, term, @statement, @conventions)
 
@@ -110,10 +111,10 @@ fn Namer.name_term(edit self, term: Term, at: Int) -> Named {
       name: Text = if hint is some(wanted) and not @outline.has_need(at - 1, @meaning(wanted)) {
         wanted
       } else {
-        @prime(hint) else @make_up_name(sort)
+        @prime(hint) else @name_from_sort(sort)
       }
 
-      proof unused_name_hides_nothing(name, body, @scope.names, 1)
+      proof free_name_hides_nothing(name, body, @scope.names, 1)
       proof stays_visible(name, body, @scope.names, 0)
       proof if hint is some(wanted) { hiding_is_unwritable(wanted, body, @scope.names) }
       @scope.push(name)
@@ -133,25 +134,32 @@ fn Namer.meaning(self, name: Text) -> Need {
   if @scope.find_last(name) is some(outer) { :variable(outer) } else { :constant(name) }
 }
 
+fn Namer.is_free(self, name: Text) -> Bool {
+  proved require @knows_given_names()
+  claim result == is_free(name, @scope.names, @statement)
+
+  @scope.find_last(name) is none and not @given.has(name)
+}
+
 // Returns the hint's first primed name that's free.
 fn Namer.prime(self, hint: Text?) -> Text? {
   proved require @knows_given_names()
   claim if result is some(name) {
-    is_primed(name, hint) and is_unused(name, @scope.names, @statement)
+    is_primed(name, hint) and is_free(name, @scope.names, @statement)
   }
 
   claim every other: Text {
-    if is_primed(other, hint) and is_unused(other, @scope.names, @statement) {
+    if is_primed(other, hint) and is_free(other, @scope.names, @statement) {
       result is some(name) and name.size <= other.size
     }
   }
 
-  primed(try hint).first_where(name => is_free(name, @given, @scope))
+  primed(try hint).first_where(name => @is_free(name))
 }
 
-fn Namer.make_up_name(edit self, sort: Term) -> Text {
+fn Namer.name_from_sort(edit self, sort: Term) -> Text {
   proved require @knows_given_names()
-  claim is_unused(result, @scope.names, @statement)
+  claim is_free(result, @scope.names, @statement)
   claim if @conventions.has_match(sort, @sorts) {
     any position, entry in @conventions.entries {
       @conventions.is_closest(position, sort, @sorts)
@@ -170,28 +178,26 @@ fn Namer.make_up_name(edit self, sort: Term) -> Text {
 // Returns the first choice that's free, or else the first with a number.
 fn Namer.pick(edit self, choices: [Text]) -> Text {
   proved require @knows_given_names() and not choices.is_empty()
-  claim is_unused(result, @scope.names, @statement)
+  claim is_free(result, @scope.names, @statement)
     and is_picked(result, choices, @scope.names, @statement)
 
   for letter in choices {
-    if is_free(letter, @given, @scope) { return letter }
+    if @is_free(letter) { return letter }
   }
 
-  edit number = @numbers.get_or_insert(choices[0], 0)
+  var number = @numbers.get(choices[0]) else 0
   loop {
     decreases Int.max_value() - number
 
     number = number.checked_add(1) else out_of_numbers()
     numbered = "{choices[0]}{number}"
-    if is_free(numbered, @given, @scope) { return numbered }
+    if @is_free(numbered) {
+      @numbers[choices[0]] = number
+      return numbered
+    }
   }
 }
 
 // A number is only passed over if the statement has that name, so no memory could hold one that
 // gets this far.
 fn out_of_numbers() -> never { panic("a letter has had every number") }
-
-// A made-up name avoids the hints too, so that it's never the reason why one is dropped.
-fn is_free(name: Text, given: Set<Text>, scope: NameStack) -> Bool {
-  scope.find_last(name) is none and not given.has(name)
-}

@@ -34,41 +34,19 @@ pub spec fn is_innermost(scope: [Text], at: Int, name: Text) -> Bool {
     and every later in at + 1..scope.size { scope[later] != name }
 }
 
-// Whether each binder has its hint, unless there's no way at all to write its body under that name.
-// A name that isn't its binder's hint mustn't be one that a binder in its body asks for.
-pub spec fn keeps_hints(named: Named, scope: [Text], term: Term) -> Bool {
-  match term {
-    :variable(_) | :constant(_) | :numeral(_) => true
-    :prefix(_, operand) =>
-      named is :prefix(_, named_operand) and keeps_hints(named_operand, scope, operand)
-    :infix(_, left, right) => named is :infix(_, named_left, named_right)
-      and keeps_hints(named_left, scope, left)
-      and keeps_hints(named_right, scope, right)
-    :binder(_, hint, sort, body) => named is :binder(_, name, named_sort, named_body)
-      and (hint == name
-        or (not has_hint(body, name)
-          and (hint is not some(wanted) or is_unwritable(body, scope + [wanted]))))
-      and keeps_hints(named_sort, scope, sort)
-      and keeps_hints(named_body, scope + [name], body)
-  }
-}
-
-pub spec fn is_unwritable(term: Term, scope: [Text]) -> Bool {
-  every named: Named { not means(named, scope, term) }
-}
-
 // Whether the name is one of the statement's hints or constants.
 pub spec fn is_given(name: Text, statement: Term) -> Bool {
   has_hint(statement, name) or has_constant(statement, name)
 }
 
-pub spec fn is_unused(name: Text, scope: [Text], statement: Term) -> Bool {
+// A made-up name avoids the hints too, so that it's never the reason why one is dropped.
+pub spec fn is_free(name: Text, scope: [Text], statement: Term) -> Bool {
   not is_given(name, statement) and not scope.has(name)
 }
 
-// Whether a binder has its hint just when that hides nothing, and otherwise has an unused name.
+// Whether each binder has its hint just when that hides nothing, and otherwise has a free name.
 // `term` is a part of `statement`.
-pub spec fn makes_up_unused_names(
+pub spec fn uses_hints_or_free_names(
   named: Named,
   scope: [Text],
   term: Term,
@@ -77,18 +55,18 @@ pub spec fn makes_up_unused_names(
   match term {
     :variable(_) | :constant(_) | :numeral(_) => true
     :prefix(_, operand) => named is :prefix(_, named_operand)
-      and makes_up_unused_names(named_operand, scope, operand, statement)
+      and uses_hints_or_free_names(named_operand, scope, operand, statement)
     :infix(_, left, right) => named is :infix(_, named_left, named_right)
-      and makes_up_unused_names(named_left, scope, left, statement)
-      and makes_up_unused_names(named_right, scope, right, statement)
+      and uses_hints_or_free_names(named_left, scope, left, statement)
+      and uses_hints_or_free_names(named_right, scope, right, statement)
     :binder(_, hint, sort, body) => named is :binder(_, name, named_sort, named_body)
       and (if hint is some(wanted) and not hides(wanted, body, scope, 1) {
         name == wanted
       } else {
-        is_unused(name, scope, statement)
+        is_free(name, scope, statement)
       })
-      and makes_up_unused_names(named_sort, scope, sort, statement)
-      and makes_up_unused_names(named_body, scope + [name], body, statement)
+      and uses_hints_or_free_names(named_sort, scope, sort, statement)
+      and uses_hints_or_free_names(named_body, scope + [name], body, statement)
   }
 }
 
@@ -107,7 +85,33 @@ pub spec fn hides(name: Text, term: Term, scope: [Text], depth: Int) -> Bool {
   }
 }
 
-// Whether each hint that's not kept gets the fewest primes that make an unused name, if any do.
+// Whether each binder has its hint, unless there's no way at all to write its body under that name.
+// A name that isn't its binder's hint mustn't be one that a binder in its body asks for.
+//
+// uses_hints_or_free_names trusts `hides` to say what a clash is, so it would still hold if `hides`
+// saw clashes that aren't there. This rules that out, since it goes by `means` alone.
+pub spec fn drops_no_usable_hint(named: Named, scope: [Text], term: Term) -> Bool {
+  match term {
+    :variable(_) | :constant(_) | :numeral(_) => true
+    :prefix(_, operand) =>
+      named is :prefix(_, named_operand) and drops_no_usable_hint(named_operand, scope, operand)
+    :infix(_, left, right) => named is :infix(_, named_left, named_right)
+      and drops_no_usable_hint(named_left, scope, left)
+      and drops_no_usable_hint(named_right, scope, right)
+    :binder(_, hint, sort, body) => named is :binder(_, name, named_sort, named_body)
+      and (hint == name
+        or (not has_hint(body, name)
+          and (hint is not some(wanted) or is_unwritable(body, scope + [wanted]))))
+      and drops_no_usable_hint(named_sort, scope, sort)
+      and drops_no_usable_hint(named_body, scope + [name], body)
+  }
+}
+
+pub spec fn is_unwritable(term: Term, scope: [Text]) -> Bool {
+  every named: Named { not means(named, scope, term) }
+}
+
+// Whether each hint that's not kept gets the fewest primes that make a free name, if any do.
 pub spec fn primes_hints(named: Named, scope: [Text], term: Term, statement: Term) -> Bool {
   match term {
     :variable(_) | :constant(_) | :numeral(_) => true
@@ -125,7 +129,7 @@ pub spec fn primes_hints(named: Named, scope: [Text], term: Term, statement: Ter
 
 spec fn has_fewest_primes(name: Text, hint: Text?, scope: [Text], statement: Term) -> Bool {
   every other: Text {
-    if is_primed(other, hint) and is_unused(other, scope, statement) {
+    if is_primed(other, hint) and is_free(other, scope, statement) {
       is_primed(name, hint) and name.size <= other.size
     }
   }
@@ -168,9 +172,9 @@ pub spec fn follows_conventions(
   }
 }
 
-// Whether the name is the first unused choice, or if there's none, the first choice with a number.
+// Whether the name is the first free choice, or if there's none, the first choice with a number.
 pub spec fn is_picked(name: Text, choices: [Text], scope: [Text], statement: Term) -> Bool {
-  match choices.find_where(choice => is_unused(choice, scope, statement)) {
+  match choices.find_where(choice => is_free(choice, scope, statement)) {
     some(first) => name == choices[first]
     none => choices is [first, ..]
       and any number: Int { name.bytes == first.bytes + signed_decimal(number) }

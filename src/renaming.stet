@@ -3,7 +3,7 @@ part proofs/renaming
 
 import ./grammar { Written }
 import ./named { Named }
-import ./naming_rules { hides, is_given, makes_up_unused_names, means }
+import ./naming_rules { hides, is_given, means, uses_hints_or_free_names }
 import ./printer { Place, bracketed, can_share, joins_next, listed, printed_form }
 import ./term { Term }
 
@@ -36,10 +36,10 @@ spec fn are_alike(name: Text, other: Text, statement: Term) -> Bool {
   name == other or not (is_given(name, statement) or is_given(other, statement))
 }
 
-// Which unused names were made up makes no difference to the rest of what's printed.
+// Which free names were made up makes no difference to the rest of what's printed.
 pub proof fn namings_print_alike(one: Named, other: Named, statement: Term) {
-  require means(one, [], statement) and makes_up_unused_names(one, [], statement, statement)
-  require means(other, [], statement) and makes_up_unused_names(other, [], statement, statement)
+  require means(one, [], statement) and uses_hints_or_free_names(one, [], statement, statement)
+  require means(other, [], statement) and uses_hints_or_free_names(other, [], statement, statement)
   claim differ_only_in_made_up_names(printed_form(one), printed_form(other), statement)
 
   namings_are_renamings(one, [], other, [], statement, statement)

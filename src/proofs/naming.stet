@@ -32,7 +32,7 @@ spec fn meaning(name: Text, scope: [Text]) -> Need {
 
 proof fn nothing_hidden_at_first(term: Term, depth: Int) { claim is_visible(term, [], depth) }
 
-proof fn unused_name_hides_nothing(name: Text, term: Term, scope: [Text], depth: Int) {
+proof fn free_name_hides_nothing(name: Text, term: Term, scope: [Text], depth: Int) {
   claim if hides(name, term, scope, depth) { has_constant(term, name) or scope.has(name) }
 }
 

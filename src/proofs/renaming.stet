@@ -54,8 +54,8 @@ proof fn namings_are_renamings(
     if is_given(name, term) { is_given(name, statement) }
   }
 
-  require means(a, a_scope, term) and makes_up_unused_names(a, a_scope, term, statement)
-  require means(b, b_scope, term) and makes_up_unused_names(b, b_scope, term, statement)
+  require means(a, a_scope, term) and uses_hints_or_free_names(a, a_scope, term, statement)
+  require means(b, b_scope, term) and uses_hints_or_free_names(b, b_scope, term, statement)
   claim is_renaming(a, a_scope, b, b_scope, statement)
 
   match (term, a, b) {
