@@ -21,7 +21,7 @@ type Reason = unexpandable(Unexpandable) | hint_dropped | different
 // Whether the line is the theorem's name and then its statement, in which no name hides anything,
 // the hints are kept or primed, other names come from the closest entry, no list has a name twice,
 // and no parentheses could be saved.
-spec fn is_entry(line: Str, name: Str, statement: Term, conventions: Conventions) -> Bool {
+spec fn is_catalog_line(line: Str, name: Str, statement: Term, conventions: Conventions) -> Bool {
   any written: Written {
     line.bytes == name.bytes + ": ".bytes + spelling(written)
       and written == printer.printed_form(reading(written))
@@ -45,8 +45,8 @@ pub proof fn letters_change_only_made_up_names(
   other_line: Str,
   other_conventions: Conventions,
 ) {
-  require is_entry(line, name, statement, conventions)
-  require is_entry(other_line, name, statement, other_conventions)
+  require is_catalog_line(line, name, statement, conventions)
+  require is_catalog_line(other_line, name, statement, other_conventions)
   claim any one: Written, other: Written {
     line.bytes == name.bytes + ": ".bytes + spelling(one)
       and other_line.bytes == name.bytes + ": ".bytes + spelling(other)
@@ -84,7 +84,7 @@ pub fn print(
   claim before Checker.compare(_, position, line) {
     position == turn()
       and stored.theorems.get(position) is some(theorem)
-      and is_entry(line, theorem.name, stored.statement(theorem), conventions)
+      and is_catalog_line(line, theorem.name, stored.statement(theorem), conventions)
       and every problem: Unexpandable {
         not is_true_of(problem, stored.statement(theorem), max_symbols)
       }
@@ -119,15 +119,15 @@ pub fn print(
   for position, theorem in stored.theorems {
     invariant turn() == position
 
-    entry = readable_entry(stored, theorem, max_symbols, conventions) catch problem {
+    line = catalog_line(stored, theorem, max_symbols, conventions) catch problem {
       report_left_out(theorem, :unexpandable(problem), max_symbols)
       is_complete = false
       continue
     }
 
-    verdict = checker.compare(position, entry)
+    verdict = checker.compare(position, line)
     match verdict {
-      :faithful => Console.print(entry)
+      :faithful => Console.print(line)
       :hint_dropped => report_left_out(theorem, :hint_dropped, max_symbols)
       :different => report_left_out(theorem, :different, max_symbols)
     }
@@ -138,7 +138,7 @@ pub fn print(
   is_complete
 }
 
-fn readable_entry(
+fn catalog_line(
   stored: Archive,
   theorem: Theorem,
   max_symbols: Size,
@@ -146,7 +146,7 @@ fn readable_entry(
 ) -> Text {
   proved require stored.theorems.has(theorem)
   claim if succeeds {
-    is_entry(result, theorem.name, stored.statement(theorem), conventions)
+    is_catalog_line(result, theorem.name, stored.statement(theorem), conventions)
   }
 
   // No theorem can stop the program, and so lose the rest of the catalog.

@@ -54,9 +54,9 @@ test "a long name that's shared many times is left out, and the next theorem is 
   ]
 }
 
-fn entry_of(text: Str, letters: Str = "") -> Text {
+fn line_of(text: Str, letters: Str = "") -> Text {
   stored = archive.parse(text)
-  readable_entry(stored, stored.theorems[0], 1000, conventions.parse(letters))
+  catalog_line(stored, stored.theorems[0], 1000, conventions.parse(letters))
 }
 
 test "a printed statement encodes back, and the old reader sees no change in it" (seed: u64) {
@@ -65,21 +65,21 @@ test "a printed statement encodes back, and the old reader sees no change in it"
   names = each(plain_names, primed_names)
   for operators in 0..40 {
     text = random_archive(edit rng, operators, names)
-    entry = entry_of(text)
-    expect Checker.open(text).compare(0, entry) == :faithful
+    line = line_of(text)
+    expect Checker.open(text).compare(0, line) == :faithful
 
-    encoded = Legacy.encode(entry)
+    encoded = Legacy.encode(line)
     expect Legacy.numbered_catalog(encoded) == Legacy.numbered_catalog(text)
 
     // Now every name is a hint that causes no clash, so all of them stay.
-    expect entry_of(encoded) == entry
+    expect line_of(encoded) == line
   }
 }
 
 // Puts `?` for each name that isn't one of the archive's hints or constants.
-fn without_made_up_names(entry: Str, text: Str) -> Text {
+fn without_made_up_names(line: Str, text: Str) -> Text {
   given = text.words().list()
-  var spaced: Text = entry
+  var spaced: Text = line
   for symbol in ["(", ")", ",", "¬", "-"] { spaced = spaced.replace(symbol, " {symbol} ") }
   spaced.split(' ')
     .map(word => if syntax.is_name(word) and not given.has(word) { "?" } else { word })
@@ -92,20 +92,20 @@ test "a letters file changes only made-up names, and the encoder confirms the li
   names = each(plain_names, primed_names)
   for operators in 0..40 {
     text = random_archive(edit rng, operators, names)
-    entry = entry_of(text, random_letters(edit rng, names))
-    expect Checker.open(text).compare(0, entry) == :faithful
-    expect without_made_up_names(entry, text) == without_made_up_names(entry_of(text), text)
+    line = line_of(text, random_letters(edit rng, names))
+    expect Checker.open(text).compare(0, line) == :faithful
+    expect without_made_up_names(line, text) == without_made_up_names(line_of(text), text)
   }
 }
 
 test "a letters file that takes a primed name doesn't change the lists" {
   text = archive_with_clashes("∀ _a n n_2 n'' : S, F n n''")
-  expect entry_of(text) == "t: ∀ s n n' n'' : S, F n n''"
-  expect entry_of(text, "n' : S") == "t: ∀ n' n n''' n'' : S, F n n''"
+  expect line_of(text) == "t: ∀ s n n' n'' : S, F n n''"
+  expect line_of(text, "n' : S") == "t: ∀ n' n n''' n'' : S, F n n''"
 
   again = archive_with_clashes("∀ _a n n_2 : S, ∃ n_3 n'' : S, F n n''")
-  expect entry_of(again) == "t: ∀ s n n' : S, ∃ n''' n'' : S, F n n''"
-  expect entry_of(again, "n' : S") == "t: ∀ n' n n''' : S, ∃ n'1 n'' : S, F n n''"
+  expect line_of(again) == "t: ∀ s n n' : S, ∃ n''' n'' : S, F n n''"
+  expect line_of(again, "n' : S") == "t: ∀ n' n n''' : S, ∃ n'1 n'' : S, F n n''"
 }
 
 // A line is held whole, on both sides, so its size is what bounds the memory for one theorem.
@@ -120,12 +120,12 @@ test "the limit on symbols bounds a line's size, whichever words are long" (seed
     stored = archive.parse(text.replace(" {kind} {first}", " {kind} {first.repeat(size)}"))
     max_symbols = 2 * operators + 1
     chosen = conventions.parse(letters)
-    entry = readable_entry(stored, stored.theorems[0], max_symbols, chosen) catch _ {
+    line = catalog_line(stored, stored.theorems[0], max_symbols, chosen) catch _ {
       expect size > 100
       continue
     }
 
-    expect entry.size <= 150 * max_symbols
+    expect line.size <= 150 * max_symbols
   }
 }
 
@@ -159,11 +159,11 @@ fn every_bracketing(text: Str) -> List<Text> {
 // The old reader writes every parenthesis, and the encoder says which choices of them will do.
 fn expect_fewest_parentheses(text: Str) {
   checker = Checker.open(text)
-  entry = entry_of(text)
-  expect every_bracketing(entry).filter(version => checker.compare(0, version) != :different)
-    == [entry]
+  line = line_of(text)
+  expect every_bracketing(line).filter(version => checker.compare(0, version) != :different)
+    == [line]
   for version in every_bracketing(Legacy.numbered_catalog(text)) {
-    if checker.compare(0, version) != :different { expect entry.count("(") <= version.count("(") }
+    if checker.compare(0, version) != :different { expect line.count("(") <= version.count("(") }
   }
 }
 
@@ -178,15 +178,15 @@ test "a long statement needs every pair of parentheses that it has" (seed: u64) 
   var rng = random.new(seed)
   text = random_archive(edit rng, 200)
   checker = Checker.open(text)
-  entry = entry_of(text)
-  expect checker.compare(0, entry) == :faithful
+  line = line_of(text)
+  expect checker.compare(0, line) == :faithful
 
   var open = List<Int>()
-  for at, byte in entry.bytes {
+  for at, byte in line.bytes {
     if byte == '(' { open.push(at) }
     if byte != ')' { continue }
     start = open.pop() else panic("the parentheses are balanced")
-    without = "{entry[..start]}{entry[start + 1..at]}{entry[at + 1..]}"
+    without = "{line[..start]}{line[start + 1..at]}{line[at + 1..]}"
     expect checker.compare(0, with_minuses_apart(without)) == :different
   }
 }
@@ -251,12 +251,12 @@ test "a damaged archive is refused, or both readers agree on it" (seed: u64) {
     stored = archive.parse(text) catch _ { continue }
     checker = Checker.open(text)
     for position, theorem in stored.theorems {
-      entry = readable_entry(stored, theorem, 1000, Conventions()) catch problem {
+      line = catalog_line(stored, theorem, 1000, Conventions()) catch problem {
         expect problem == :loose_variable and Legacy.numbered_catalog(text).contains("_?")
         continue
       }
 
-      expect checker.compare(position, entry) == :faithful
+      expect checker.compare(position, line) == :faithful
     }
   }
 }

@@ -24,8 +24,8 @@ impl Checker {
         Ok(Checker(legacy::Checker::new(legacy::Archive::load(archive).map_err(bad_line)?)))
     }
 
-    pub fn compare(&self, position: usize, entry: &str) -> stet::Verdict {
-        match self.0.compare(position, entry) {
+    pub fn compare(&self, position: usize, line: &str) -> stet::Verdict {
+        match self.0.compare(position, line) {
             legacy::Verdict::Faithful => stet::Verdict::Faithful,
             legacy::Verdict::HintDropped => stet::Verdict::HintDropped,
             legacy::Verdict::Different => stet::Verdict::Different,

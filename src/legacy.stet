@@ -16,9 +16,9 @@ pub port Legacy {
 
   Checker.open(archive: Str) -> Checker fails BadLine
 
-  // Encodes `entry`, a line `name: statement`, and compares it with the name, the structure and the
-  // hints of the theorem at `position`. Sharing doesn't count.
-  Checker.compare(self, position: Size, entry: Str) readonly -> Verdict
+  // Encodes a line `name: statement`, and compares it with the name, the structure and the hints of
+  // the theorem at `position`. Sharing doesn't count.
+  Checker.compare(self, position: Size, line: Str) readonly -> Verdict
 
   // The reader that the command replaces, with numbered names and every parenthesis. Only the tests
   // call it now, to compare the two.

@@ -20,11 +20,11 @@ impl Checker {
         Checker { stored }
     }
 
-    /// Encodes `entry`, and compares it with the name, the structure and the hints of the theorem
-    /// at `position`.
-    pub fn compare(&self, position: usize, entry: &str) -> Verdict {
+    /// Encodes `line`, and compares it with the name, the structure and the hints of the theorem at
+    /// `position`.
+    pub fn compare(&self, position: usize, line: &str) -> Verdict {
         let mut written = Archive::default();
-        match (self.stored.theorems.get(position), encode_line(entry, &mut written)) {
+        match (self.stored.theorems.get(position), encode_line(line, &mut written)) {
             (Some((name, root)), Ok((written_name, written_root))) if *name == written_name => {
                 compare_statements(&self.stored.nodes, *root, &written.nodes, written_root)
             }
