@@ -1,15 +1,15 @@
 // Prints an archive's theorems, each one only after the Rust encoder has confirmed it.
 import system
 import ./archive { Archive, Theorem, Unexpandable, is_true_of, max_bytes }
-import ./conventions { Conventions }
 import ./grammar {
   Written, has_fewest_parentheses, is_grammatical, lists_no_name_twice, reading, spelling,
 }
 import ./legacy { Checker }
+import ./letters_file { LettersFile }
 import ./named { Named }
 import ./naming
 import ./naming_rules {
-  drops_no_usable_hint, follows_conventions, means, primes_hints, uses_hints_or_free_names,
+  drops_no_usable_hint, follows_letters_file, means, primes_hints, uses_hints_or_free_names,
 }
 import ./printer
 import ./renaming { differ_only_in_made_up_names, namings_print_alike }
@@ -21,7 +21,7 @@ type Reason = unexpandable(Unexpandable) | hint_dropped | different
 // Whether the line is the theorem's name and then its statement, in which no name hides anything,
 // the hints are kept or primed, other names come from the closest entry, no list has a name twice,
 // and no parentheses could be saved.
-spec fn is_catalog_line(line: Str, name: Str, statement: Term, conventions: Conventions) -> Bool {
+spec fn is_catalog_line(line: Str, name: Str, statement: Term, letters_file: LettersFile) -> Bool {
   any written: Written {
     line.bytes == name.bytes + ": ".bytes + spelling(written)
       and written == printer.printed_form(reading(written))
@@ -32,7 +32,7 @@ spec fn is_catalog_line(line: Str, name: Str, statement: Term, conventions: Conv
       and drops_no_usable_hint(reading(written), [], statement)
       and uses_hints_or_free_names(reading(written), [], statement, statement)
       and primes_hints(reading(written), [], statement, statement)
-      and follows_conventions(reading(written), [], [], statement, statement, conventions)
+      and follows_letters_file(reading(written), [], [], statement, statement, letters_file)
   }
 }
 
@@ -41,12 +41,12 @@ pub proof fn letters_change_only_made_up_names(
   name: Str,
   statement: Term,
   line: Str,
-  conventions: Conventions,
+  letters_file: LettersFile,
   other_line: Str,
-  other_conventions: Conventions,
+  other_letters_file: LettersFile,
 ) {
-  require is_catalog_line(line, name, statement, conventions)
-  require is_catalog_line(other_line, name, statement, other_conventions)
+  require is_catalog_line(line, name, statement, letters_file)
+  require is_catalog_line(other_line, name, statement, other_letters_file)
   claim any one: Written, other: Written {
     line.bytes == name.bytes + ": ".bytes + spelling(one)
       and other_line.bytes == name.bytes + ": ".bytes + spelling(other)
@@ -77,14 +77,14 @@ pub fn print(
   stored: Archive,
   checker: Checker,
   max_symbols: Size,
-  conventions: Conventions,
+  letters_file: LettersFile,
 ) -> Bool {
   // The encoder is only ever shown the right line for the theorem whose turn it is, and never one
   // for a theorem that's to be left out.
   claim before Checker.compare(_, position, line) {
     position == turn()
       and stored.theorems.get(position) is some(theorem)
-      and is_catalog_line(line, theorem.name, stored.statement(theorem), conventions)
+      and is_catalog_line(line, theorem.name, stored.statement(theorem), letters_file)
       and every problem: Unexpandable {
         not is_true_of(problem, stored.statement(theorem), max_symbols)
       }
@@ -119,7 +119,7 @@ pub fn print(
   for position, theorem in stored.theorems {
     invariant turn() == position
 
-    line = catalog_line(stored, theorem, max_symbols, conventions) catch problem {
+    line = catalog_line(stored, theorem, max_symbols, letters_file) catch problem {
       report_left_out(theorem, :unexpandable(problem), max_symbols)
       is_complete = false
       continue
@@ -142,18 +142,18 @@ fn catalog_line(
   stored: Archive,
   theorem: Theorem,
   max_symbols: Size,
-  conventions: Conventions,
+  letters_file: LettersFile,
 ) -> Text {
   proved require stored.theorems.has(theorem)
   claim if succeeds {
-    is_catalog_line(result, theorem.name, stored.statement(theorem), conventions)
+    is_catalog_line(result, theorem.name, stored.statement(theorem), letters_file)
   }
 
   // No theorem can stop the program, and so lose the rest of the catalog.
   claim terminates
   claim never panics except [naming.out_of_numbers, "deep recursion", "deep values"]
 
-  statement = naming.choose_names(stored.expand(theorem, max_symbols), conventions)
+  statement = naming.choose_names(stored.expand(theorem, max_symbols), letters_file)
   "{theorem.name}: {printer.print(statement)}"
 }
 

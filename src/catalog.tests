@@ -2,7 +2,7 @@ import random
 import system { FakeLog, FakeStdout }
 import ./legacy { Legacy }
 import ./statements {
-  archive_with_clashes, plain_names, primed_names, random_archive, random_letters,
+  archive_with_clashes, plain_names, primed_names, random_archive, random_letters_file,
 }
 import ./syntax
 
@@ -11,7 +11,7 @@ with Log = FakeLog.new(), Stdout, Console = FakeStdout.new()
 test "a statement that the encoder doesn't confirm isn't printed" {
   stored = archive.parse(Legacy.encode("t: a < b\nu: c"))
   other = Checker.open(Legacy.encode("t: b < a\nu: c"))
-  expect not print(stored, other, 100, Conventions())
+  expect not print(stored, other, 100, LettersFile())
   expect Stdout.out == "u: c\n"
   expect Log.lines is [line]
     and line.contains("t is left out: its readable form doesn't encode back")
@@ -20,7 +20,7 @@ test "a statement that the encoder doesn't confirm isn't printed" {
 test "a statement that drops a hint for no reason isn't printed" {
   stored = archive.parse(Legacy.encode("t: ∀ _a : Nat, _a\nu: c"))
   other = Checker.open(Legacy.encode("t: ∀ a : Nat, a\nu: c"))
-  expect not print(stored, other, 100, Conventions())
+  expect not print(stored, other, 100, LettersFile())
   expect Stdout.out == "u: c\n"
   expect Log.lines is [line] and line.contains("t is left out: its readable form drops a hint")
 }
@@ -32,7 +32,7 @@ test "each reason has its own words, and the theorem after it is still printed" 
   text.add("theorem loose 0\ntheorem a 1\ntheorem deep 4097\ntheorem b 2\n")
   text.add("theorem large 4098\ntheorem c 3\nend\n")
 
-  expect not print(archive.parse(text), Checker.open(text), 5000, Conventions())
+  expect not print(archive.parse(text), Checker.open(text), 5000, LettersFile())
   expect Stdout.out == "a: 1\nb: -1\nc: - -1\n"
   expect Log.lines == [
     "theorems: loose is left out: it has a variable that nothing introduces",
@@ -46,7 +46,7 @@ test "a long name that's shared many times is left out, and the next theorem is 
   for number in 2..=9 { text.add("{number} add {number - 1} {number - 1}\n") }
   text.add("theorem long 9\ntheorem short 0\nend\n")
 
-  expect not print(archive.parse(text), Checker.open(text), 1000, Conventions())
+  expect not print(archive.parse(text), Checker.open(text), 1000, LettersFile())
   expect Stdout.out == "short: 1\n"
   expect Log.lines == [
     "theorems: long is left out: its names and numerals take more than 100,000 bytes"
@@ -54,9 +54,9 @@ test "a long name that's shared many times is left out, and the next theorem is 
   ]
 }
 
-fn line_of(text: Str, letters: Str = "") -> Text {
+fn line_of(text: Str, entries: Str = "") -> Text {
   stored = archive.parse(text)
-  catalog_line(stored, stored.theorems[0], 1000, conventions.parse(letters))
+  catalog_line(stored, stored.theorems[0], 1000, letters_file.parse(entries))
 }
 
 test "a printed statement encodes back, and the old reader sees no change in it" (seed: u64) {
@@ -92,7 +92,7 @@ test "a letters file changes only made-up names, and the encoder confirms the li
   names = each(plain_names, primed_names)
   for operators in 0..40 {
     text = random_archive(edit rng, operators, names)
-    line = line_of(text, random_letters(edit rng, names))
+    line = line_of(text, random_letters_file(edit rng, names))
     expect Checker.open(text).compare(0, line) == :faithful
     expect without_made_up_names(line, text) == without_made_up_names(line_of(text), text)
   }
@@ -112,14 +112,14 @@ test "a letters file that takes a primed name doesn't change the lists" {
 test "the limit on symbols bounds a line's size, whichever words are long" (seed: u64) {
   var rng = random.new(seed)
   kind = each("const", "num", "forall", "exists", "lambda")
-  letters = each("", "{"ω".repeat(16)} : _")
+  entries = each("", "{"ω".repeat(16)} : _")
   first = if kind == "num" { "2" } else { "x" }
   for operators in 0..40 {
     size = rng.below(3000) + 1
     text = random_archive(edit rng, operators)
     stored = archive.parse(text.replace(" {kind} {first}", " {kind} {first.repeat(size)}"))
     max_symbols = 2 * operators + 1
-    chosen = conventions.parse(letters)
+    chosen = letters_file.parse(entries)
     line = catalog_line(stored, stored.theorems[0], max_symbols, chosen) catch _ {
       expect size > 100
       continue
@@ -251,7 +251,7 @@ test "a damaged archive is refused, or both readers agree on it" (seed: u64) {
     stored = archive.parse(text) catch _ { continue }
     checker = Checker.open(text)
     for position, theorem in stored.theorems {
-      line = catalog_line(stored, theorem, 1000, Conventions()) catch problem {
+      line = catalog_line(stored, theorem, 1000, LettersFile()) catch problem {
         expect problem == :loose_variable and Legacy.numbered_catalog(text).contains("_?")
         continue
       }

@@ -1,6 +1,6 @@
 import random
 import ./archive
-import ./conventions { Conventions }
+import ./letters_file { LettersFile }
 import ./named { Named }
 import ./naming { choose_names }
 import ./printer
@@ -241,7 +241,7 @@ test "the check on hints agrees with a slow model" (seed: u64) {
     text = random_archive(edit rng, operators)
     stored = archive.parse(text)
     statement = stored.expand(stored.theorems[0], 1000)
-    named = choose_names(with_other_hints(statement, edit rng), Conventions())
+    named = choose_names(with_other_hints(statement, edit rng), LettersFile())
     expected: Verdict = if drops_a_hint(statement, named, []) { :hint_dropped } else { :faithful }
     expect Checker.open(text).compare(0, "t: {printer.print(named)}") == expected
   }

@@ -5,13 +5,13 @@ import io
 import system
 import ./archive
 import ./catalog
-import ./conventions { Conventions }
 import ./legacy { Checker, Legacy }
+import ./letters_file { LettersFile }
 import ./line_ends { find_stray_break, hides_no_line }
 
 // No reader is given a text in which the way that its lines end could hide another line.
 claim before archive.parse(text) { hides_no_line(text) }
-claim before conventions.parse(text) { hides_no_line(text) }
+claim before letters_file.parse(text) { hides_no_line(text) }
 claim before Checker.open(text) { hides_no_line(text) }
 claim before Legacy.encode(text) { hides_no_line(text) }
 
@@ -27,14 +27,14 @@ data Settings {
   // `G H K : Group`, `a b c : carrier _` or `r s t : carrier (_ : Ring)`.
   // `_` matches any expression, and `(_ : P)` a variable whose sort matches P.
   // The closest match is used
-  letters: cli.FileOrDash?,
+  letters_file: cli.FileOrDash?,
   max_symbols: Size = 1_000_000,  // leave out a statement that expands to more than this
 }
 
 Options is cli.Cli { command as "COMMAND" }
 
 Settings is cli.Cli {
-  letters as "--letters FILE", max_symbols as "--max-symbols N"
+  letters_file as "--letters FILE", max_symbols as "--max-symbols N"
 }
 
 type BadInput { message: Text }
@@ -55,21 +55,21 @@ fn read_text(file: cli.FileOrDash) -> Text {
   text
 }
 
-fn read_conventions(letters: cli.FileOrDash?) -> Conventions {
+fn read_letters_file(given: cli.FileOrDash?) -> LettersFile {
   claim if succeeds {
-    match letters {
+    match given {
       none => result.entries.is_empty()
       some(named) => any read_text(from) returned contents {
-        from == named and any conventions.parse(text) returned parsed {
+        from == named and any letters_file.parse(text) returned parsed {
           text == contents and identical(parsed, result)
         }
       }
     }
   }
 
-  file = letters else return Conventions()
+  file = given else return LettersFile()
   text = read_text(file)
-  conventions.parse(text) catch e { fail bad_line(file, e.line, e.message) }
+  letters_file.parse(text) catch e { fail bad_line(file, e.line, e.message) }
 }
 
 fn print_catalog(file: cli.FileOrDash, settings: Settings) -> u8 {
@@ -87,18 +87,18 @@ fn print_catalog(file: cli.FileOrDash, settings: Settings) -> u8 {
       and max_symbols == settings.max_symbols
   }
 
-  // Its letters are those of the file that was asked for.
+  // Its letters file is the one that was asked for.
   claim before catalog.print(_, _, _, used) {
-    last read_conventions(from) returned found
-      and from == settings.letters
+    last read_letters_file(from) returned found
+      and from == settings.letters_file
       and identical(found, used)
   }
 
-  if file.path() is none and settings.letters is some(letters) and letters.path() is none {
+  if file.path() is none and settings.letters_file is some(other) and other.path() is none {
     fail BadInput { message: "the archive and the letters file can't both be standard input" }
   }
 
-  chosen = read_conventions(settings.letters)
+  chosen = read_letters_file(settings.letters_file)
   text = read_text(file)
   stored = archive.parse(text) catch e { fail bad_line(file, e.line, e.flaw.message) }
   checker = Checker.open(text) catch e { fail bad_line(file, e.line, e.message) }

@@ -1,19 +1,19 @@
 // Chooses a name for each variable of a nameless statement, by the rules in naming_rules.stet.
 part proofs/naming
 
-import ./conventions { Conventions }
-import ./letters
+import ./built_in_letters
+import ./letters_file { LettersFile }
 import ./name_stack { NameStack }
 import ./named { Named }
 import ./naming_rules {
-  drops_no_usable_hint, follows_conventions, hides, is_free, is_given, is_innermost, is_picked,
+  drops_no_usable_hint, follows_letters_file, hides, is_free, is_given, is_innermost, is_picked,
   is_unwritable, means, primes_hints, uses_hints_or_free_names,
 }
 import ./outline { Need, Outline, needs }
 import ./primes { is_primed, primed }
 import ./term { Term, deepest, has_constant, is_closed, level_count }
 
-pub fn choose_names(statement: Term, conventions: Conventions) -> Named {
+pub fn choose_names(statement: Term, letters_file: LettersFile) -> Named {
   proved require is_closed(statement, 0) and level_count(statement) <= deepest
 
   // No name hides a variable or a constant that's needed inside its scope.
@@ -30,7 +30,7 @@ pub fn choose_names(statement: Term, conventions: Conventions) -> Named {
 
   // Where any entry matches a variable's sort, a name that's made up from it comes from the
   // closest.
-  claim follows_conventions(result, [], [], statement, statement, conventions)
+  claim follows_letters_file(result, [], [], statement, statement, letters_file)
 
   // There's always an answer.
   claim terminates
@@ -43,7 +43,7 @@ pub fn choose_names(statement: Term, conventions: Conventions) -> Named {
     statement: proof_only(statement),
     outline: Outline(statement),
     given,
-    conventions,
+    letters_file,
   }
 
   root = namer.outline.root()
@@ -76,7 +76,7 @@ data Namer {
   statement: ProofOnly<Term>,
   outline: Outline,
   given: Set<Text>,  // The statement's hints and constants.
-  conventions: read Conventions,
+  letters_file: read LettersFile,
   scope: NameStack = NameStack(),
   sorts: List<read Term> = [],      // The sort of each variable in the scope.
   numbers: Map<Text, Int> = Map(),  // The last one that each letter got, so none is tried twice.
@@ -93,7 +93,7 @@ fn Namer.name_term(edit self, term: Term, at: Int) -> Named {
   claim drops_no_usable_hint(result, old @scope.names, term)
   claim uses_hints_or_free_names(result, old @scope.names, term, @statement)
   claim primes_hints(result, old @scope.names, term, @statement)
-  claim follows_conventions(result, old @scope.names, old @sorts, term, @statement, @conventions)
+  claim follows_letters_file(result, old @scope.names, old @sorts, term, @statement, @letters_file)
 
   match term {
     :variable(index) => :name(@scope.names[@scope.names.size - 1 - index])
@@ -160,18 +160,18 @@ fn Namer.prime(self, hint: Text?) -> Text? {
 fn Namer.name_from_sort(edit self, sort: Term) -> Text {
   proved require @knows_given_names()
   claim is_free(result, @scope.names, @statement)
-  claim if @conventions.has_match(sort, @sorts) {
-    any position, entry in @conventions.entries {
-      @conventions.is_closest(position, sort, @sorts)
+  claim if @letters_file.has_match(sort, @sorts) {
+    any position, entry in @letters_file.entries {
+      @letters_file.is_closest(position, sort, @sorts)
         and is_picked(result, entry.names, @scope.names, @statement)
     }
   }
 
-  conventions = @conventions
-  if conventions.closest(sort, @sorts) is some(entry) {
-    @pick(conventions.entries[entry].names)
+  letters_file = @letters_file
+  if letters_file.closest(sort, @sorts) is some(entry) {
+    @pick(letters_file.entries[entry].names)
   } else {
-    @pick(letters.conventional(sort))
+    @pick(built_in_letters.for_sort(sort))
   }
 }
 

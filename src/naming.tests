@@ -1,6 +1,6 @@
 import random
 import ./archive
-import ./statements { primed_names, random_archive, random_letters, term_of }
+import ./statements { primed_names, random_archive, random_letters_file, term_of }
 
 fn binder_names(named: Named) -> List<Text> {
   match named {
@@ -13,7 +13,7 @@ fn binder_names(named: Named) -> List<Text> {
 
 // Returns the names that the statement's binders get, from left to right.
 fn names(statement: Str, entries: Str = "") -> Text {
-  binder_names(choose_names(term_of(statement), conventions.parse(entries))).join(" ")
+  binder_names(choose_names(term_of(statement), letters_file.parse(entries))).join(" ")
 }
 
 test "a variable with no hint gets its sort's first free letter" {
@@ -118,10 +118,10 @@ test "a made-up name is free, and a hint that clashes gets its first free primed
     stored = archive.parse(text)
     statement = stored.expand(stored.theorems[0], 1000)
     given = text.words().map(word => "{word}")
-    expect_primes(statement, choose_names(statement, Conventions()), [], given)
+    expect_primes(statement, choose_names(statement, LettersFile()), [], given)
 
-    letters = conventions.parse(random_letters(edit rng, primed_names))
-    expect_primes(statement, choose_names(statement, letters), [], given)
+    chosen = letters_file.parse(random_letters_file(edit rng, primed_names))
+    expect_primes(statement, choose_names(statement, chosen), [], given)
   }
 }
 

@@ -2,7 +2,7 @@
 // program.
 //
 // A `scope` has the names of the binders around a term, with the innermost last.
-import ./conventions { Conventions }
+import ./letters_file { LettersFile }
 import ./named { Named }
 import ./primes { is_primed }
 import ./term { Term, has_constant, has_hint }
@@ -137,37 +137,37 @@ spec fn has_fewest_primes(name: Text, hint: Text?, scope: [Text], statement: Ter
 
 // Whether each name that's neither a hint nor a primed hint comes from the closest entry, wherever
 // any entry matches its sort. `sorts` has the sorts of the scope's variables.
-pub spec fn follows_conventions(
+pub spec fn follows_letters_file(
   named: Named,
   scope: [Text],
   sorts: [Term],
   term: Term,
   statement: Term,
-  conventions: Conventions,
+  letters_file: LettersFile,
 ) -> Bool {
   match term {
     :variable(_) | :constant(_) | :numeral(_) => true
     :prefix(_, operand) => named is :prefix(_, named_operand)
-      and follows_conventions(named_operand, scope, sorts, operand, statement, conventions)
+      and follows_letters_file(named_operand, scope, sorts, operand, statement, letters_file)
     :infix(_, left, right) => named is :infix(_, named_left, named_right)
-      and follows_conventions(named_left, scope, sorts, left, statement, conventions)
-      and follows_conventions(named_right, scope, sorts, right, statement, conventions)
+      and follows_letters_file(named_left, scope, sorts, left, statement, letters_file)
+      and follows_letters_file(named_right, scope, sorts, right, statement, letters_file)
     :binder(_, hint, sort, body) => named is :binder(_, name, named_sort, named_body)
       and (hint == name
         or is_primed(name, hint)
-        or not conventions.has_match(sort, sorts)
-        or any position, entry in conventions.entries {
-          conventions.is_closest(position, sort, sorts)
+        or not letters_file.has_match(sort, sorts)
+        or any position, entry in letters_file.entries {
+          letters_file.is_closest(position, sort, sorts)
             and is_picked(name, entry.names, scope, statement)
         })
-      and follows_conventions(named_sort, scope, sorts, sort, statement, conventions)
-      and follows_conventions(
+      and follows_letters_file(named_sort, scope, sorts, sort, statement, letters_file)
+      and follows_letters_file(
         named_body,
         scope + [name],
         sorts + [sort],
         body,
         statement,
-        conventions,
+        letters_file,
       )
   }
 }

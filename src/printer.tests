@@ -1,9 +1,9 @@
 import random
-import ./conventions { Conventions }
+import ./letters_file { LettersFile }
 import ./naming { choose_names }
 import ./statements { term_of }
 
-fn reprinted(statement: Str) -> Text { print(choose_names(term_of(statement), Conventions())) }
+fn reprinted(statement: Str) -> Text { print(choose_names(term_of(statement), LettersFile())) }
 
 test "parentheses that aren't needed are dropped" {
   (written, expected) = each(

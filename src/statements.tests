@@ -31,7 +31,7 @@ pub fn random_archive(edit rng: random.Rng, operators: Int, names: [Text] = plai
 }
 
 // Returns a letters file for those archives. Its names are theirs too, or as long as they may be.
-pub fn random_letters(edit rng: random.Rng, names: [Text] = plain_names) -> Text {
+pub fn random_letters_file(edit rng: random.Rng, names: [Text] = plain_names) -> Text {
   patterns = names + ["_", "2", "_ _", "¬_", "(_ : _)", "(_ : n)", "(_ : (_ : _))"]
   var text = "", choices = Set.of(names).keys() + ["y", "n2", "ω".repeat(16)]
   for _ in 0..rng.below(8) {

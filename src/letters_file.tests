@@ -53,7 +53,7 @@ test "an entry has at most 1,000 characters, though other lines may have more" {
 }
 
 // Returns the first name of the closest entry for the last of these binders.
-fn closest_name(letters: Str, binders: Str) -> Text? {
+fn closest_name(entries: Str, binders: Str) -> Text? {
   statement = term_of("{binders}, 0")
   var rest: read Term = statement, sorts = List<read Term>()
   while rest is :binder(_, _, sort, body) {
@@ -61,9 +61,9 @@ fn closest_name(letters: Str, binders: Str) -> Text? {
     rest = body
   }
 
-  conventions = parse(letters)
+  letters_file = parse(entries)
   last = sorts.size - 1
-  conventions.entries[try conventions.closest(sorts[last], sorts[..last])].names[0]
+  letters_file.entries[try letters_file.closest(sorts[last], sorts[..last])].names[0]
 }
 
 test "a pattern matches the whole sort, or not at all" {
@@ -108,21 +108,21 @@ test "the entry with the most symbols is the closest, wherever it is" {
     ("_ _ (-_)", "_ _ (-2)"),
     ("_ (_ : Ring) _", "F _ (-2)"),
   )
-  letters = each("a : {further}\nb : {closer}", "b : {closer}\na : {further}")
-  expect closest_name(letters, "∀ R : Ring, ∀ x : F R (-2)") == "b"
+  entries = each("a : {further}\nb : {closer}", "b : {closer}\na : {further}")
+  expect closest_name(entries, "∀ R : Ring, ∀ x : F R (-2)") == "b"
 }
 
 test "a tie goes to the earlier line" {
   patterns = ["F _ _", "_ (_ : _) _", "_ _ (-_)"]
-  letters = "a : {patterns[each(0..3)]}\nb : {patterns[each(0..3)]}\nc : {patterns[each(0..3)]}"
-  expect closest_name(letters, "∀ R : Ring, ∀ x : F R (-2)") == "a"
+  entries = "a : {patterns[each(0..3)]}\nb : {patterns[each(0..3)]}\nc : {patterns[each(0..3)]}"
+  expect closest_name(entries, "∀ R : Ring, ∀ x : F R (-2)") == "a"
 }
 
 test "long words that differ only at the end are told apart" {
   long = each("a", "1", "α").repeat(300)
-  letters = "a : {long}1\nb : {long}2"
-  expect closest_name(letters, "∀ x : {long}2") == "b"
-  expect closest_name(letters, "∀ x : {long}3") is none
+  entries = "a : {long}1\nb : {long}2"
+  expect closest_name(entries, "∀ x : {long}2") == "b"
+  expect closest_name(entries, "∀ x : {long}3") is none
 }
 
 // These have few kinds of symbol, so that many patterns match. `special` makes the other leaves.
@@ -153,10 +153,10 @@ fn closest_by_search(entries: [Entry], sort: Term, sorts: [read Term]) -> Int? {
 
 test "the index finds the entry that trying each one would" (seed: u64) {
   var rng = random.new(seed)
-  var letters = "", holes: List<Text> = ["_", "_", "_"]
+  var entries = "", holes: List<Text> = ["_", "_", "_"]
   for _ in 0..rng.below(40) {
     written = random_expression(edit rng, rng.below(3), holes)
-    letters.add("a : {written}\n")
+    entries.add("a : {written}\n")
     if written.size < 20 { holes.push("(_ : {written})") }
   }
 
@@ -166,11 +166,11 @@ test "the index finds the entry that trying each one would" (seed: u64) {
     variables.push("x{number}")
   }
 
-  conventions = parse(letters)
+  letters_file = parse(entries)
   statement = term_of("{binders}0")
   var rest: read Term = statement, sorts = List<read Term>()
   while rest is :binder(_, _, sort, body) {
-    expect conventions.closest(sort, sorts) == closest_by_search(conventions.entries, sort, sorts)
+    expect letters_file.closest(sort, sorts) == closest_by_search(letters_file.entries, sort, sorts)
     sorts.push(sort)
     rest = body
   }

@@ -10,7 +10,7 @@ const longest_name = 16
 pub type Names = List<Text> where not it.is_empty()
 pub data Entry { names: Names, pattern: Pattern }
 
-pub type Conventions {
+pub type LettersFile {
   pub readonly entries: List<Entry> = [],
   symbol_counts: List<Int> = [],  // For each entry's pattern.
   index: PatternIndex = PatternIndex(),
@@ -20,13 +20,13 @@ pub type Conventions {
     @symbol_counts[position] == closeness(entry.pattern) and @index.has(entry.pattern, position)
   }
 
-pub spec fn Conventions.has_match(self, sort: Term, sorts: [Term]) -> Bool {
+pub spec fn LettersFile.has_match(self, sort: Term, sorts: [Term]) -> Bool {
   any entry in @entries { is_match(entry.pattern, sort, sorts) }
 }
 
 // Whether this entry matches the sort, and each other one that does has fewer symbols, or has as
 // many and comes later.
-pub spec fn Conventions.is_closest(self, position: Int, sort: Term, sorts: [Term]) -> Bool {
+pub spec fn LettersFile.is_closest(self, position: Int, sort: Term, sorts: [Term]) -> Bool {
   @entries.get(position) is some(chosen)
     and is_match(chosen.pattern, sort, sorts)
     and every other, entry in @entries {
@@ -38,9 +38,9 @@ pub spec fn Conventions.is_closest(self, position: Int, sort: Term, sorts: [Term
 }
 
 // With no entries, every sort has its built-in letters.
-pub fn Conventions.new() -> Conventions { Conventions {} }
+pub fn LettersFile.new() -> LettersFile { LettersFile {} }
 
-fn Conventions.add(edit self, take entry: Entry) {
+fn LettersFile.add(edit self, take entry: Entry) {
   @symbol_counts.push(symbol_count(entry.pattern))
   @index.add(entry.pattern)
   @entries.push(entry)
@@ -48,7 +48,7 @@ fn Conventions.add(edit self, take entry: Entry) {
 
 // Returns the position of the closest entry that matches the sort. `sorts` has those of the binders
 // around it, with the innermost last.
-pub fn Conventions.closest(self, sort: Term, sorts: [read Term]) -> Int? {
+pub fn LettersFile.closest(self, sort: Term, sorts: [read Term]) -> Int? {
   claim (result is not none) == @has_match(sort, sorts)
   claim if result is some(position) { @is_closest(position, sort, sorts) }
 
@@ -72,23 +72,23 @@ pub fn Conventions.closest(self, sort: Term, sorts: [read Term]) -> Int? {
   closest
 }
 
-fn Conventions.is_closer(self, position: Int, rival: Int) -> Bool {
+fn LettersFile.is_closer(self, position: Int, rival: Int) -> Bool {
   count = @symbol_counts[position]
   count > @symbol_counts[rival] or (count == @symbol_counts[rival] and position < rival)
 }
 
 pub data BadEntry { line: Int, message: Text }
 
-pub fn parse(text: Str) -> Conventions {
-  var conventions = Conventions()
+pub fn parse(text: Str) -> LettersFile {
+  var letters_file = LettersFile()
   for index, line in text.lines() {
     content = line.trim()
     if content.is_empty() or content.starts_with("#") { continue }
     entry = parse_entry(line) catch e { fail BadEntry { line: index + 1, message: e.message } }
-    conventions.add(entry)
+    letters_file.add(entry)
   }
 
-  conventions
+  letters_file
 }
 
 fn parse_entry(line: Str) -> Entry {

@@ -20,5 +20,5 @@ test "each sort has its usual letters" {
     ("Ω", "x y z"),
     ("Nat * Nat", "x y z"),
   )
-  expect conventional(term_of(sort)).join(" ") == expected
+  expect for_sort(term_of(sort)).join(" ") == expected
 }

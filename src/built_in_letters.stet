@@ -1,13 +1,14 @@
-// The letters that mathematicians use for each sort of variable.
+// The letters that mathematicians use for each sort of variable. They apply where no entry of a
+// letters file matches the sort.
 import ./term { Term }
 
 // Returns the names to try for a variable of this sort, with the most usual first.
-pub fn conventional(sort: Term) -> List<Text> {
+pub fn for_sort(sort: Term) -> List<Text> {
   claim not result.is_empty()
 
   match sort {
     :constant(name) => for_named_sort(name)
-    :infix(:apply, head, _) => conventional(head)
+    :infix(:apply, head, _) => for_sort(head)
     :infix(:implies, _, outcome) => if ends_in_prop(outcome) {
       ["P", "Q", "R"]
     } else {
