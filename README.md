@@ -60,7 +60,7 @@ different names of at most 16 characters each, a colon and a pattern. A pattern 
 statement with no binder, and has to match the whole sort. Spacing and spare parentheses don't
 matter.
 
-| In a pattern | Matches | Counts |
+| In a pattern | Matches | Closeness |
 |-|-|-|
 | `_` | Any expression. No longer name may begin with `_`. | 0 |
 | `(_ : P)` | A variable whose own sort matches the pattern P. | 1 more than P |
@@ -68,7 +68,8 @@ matter.
 | A numeral, an operator or an application | Itself. | 1 |
 
 A variable with no hint, or whose primes have run out, takes its name from the closest entry that
-matches its sort. That's the one whose pattern counts the most, and a tie goes to the earlier line.
+matches its sort. That's the one whose pattern has the greatest closeness, adding up its parts, and a
+tie goes to the earlier line.
 It gets the entry's first free name, or else the first name with a number. If no entry matches, the
 built-in letters apply. A primed hint comes ahead of any entry.
 

@@ -1,5 +1,5 @@
 // A letters file, which says what names the group gives to each sort of variable.
-import ./pattern { Malformed, Pattern, closeness, is_match, matches, symbol_count }
+import ./pattern { Malformed, Pattern, closeness, is_match, matches }
 import ./pattern_index { PatternIndex }
 import ./syntax { is_name }
 import ./term { Term }
@@ -12,20 +12,20 @@ pub data Entry { names: Names, pattern: Pattern }
 
 pub type LettersFile {
   pub readonly entries: List<Entry> = [],
-  symbol_counts: List<Int> = [],  // For each entry's pattern.
+  closenesses: List<Int> = [],  // For each entry's pattern.
   index: PatternIndex = PatternIndex(),
 }
-  claim @symbol_counts.size == @entries.size and @index.size == @entries.size
+  claim @closenesses.size == @entries.size and @index.size == @entries.size
   claim every position, entry in @entries {
-    @symbol_counts[position] == closeness(entry.pattern) and @index.has(entry.pattern, position)
+    @closenesses[position] == closeness(entry.pattern) and @index.has(entry.pattern, position)
   }
 
 pub spec fn LettersFile.has_match(self, sort: Term, sorts: [Term]) -> Bool {
   any entry in @entries { is_match(entry.pattern, sort, sorts) }
 }
 
-// Whether this entry matches the sort, and each other one that does has fewer symbols, or has as
-// many and comes later.
+// Whether this entry matches the sort, and each other one that does has less closeness, or has as
+// much and comes later.
 pub spec fn LettersFile.is_closest(self, position: Int, sort: Term, sorts: [Term]) -> Bool {
   @entries.get(position) is some(chosen)
     and is_match(chosen.pattern, sort, sorts)
@@ -41,7 +41,7 @@ pub spec fn LettersFile.is_closest(self, position: Int, sort: Term, sorts: [Term
 pub fn LettersFile.new() -> LettersFile { LettersFile {} }
 
 fn LettersFile.add(edit self, take entry: Entry) {
-  @symbol_counts.push(symbol_count(entry.pattern))
+  @closenesses.push(entry.pattern.closeness())
   @index.add(entry.pattern)
   @entries.push(entry)
 }
@@ -73,8 +73,8 @@ pub fn LettersFile.closest(self, sort: Term, sorts: [read Term]) -> Int? {
 }
 
 fn LettersFile.is_closer(self, position: Int, rival: Int) -> Bool {
-  count = @symbol_counts[position]
-  count > @symbol_counts[rival] or (count == @symbol_counts[rival] and position < rival)
+  own = @closenesses[position]
+  own > @closenesses[rival] or (own == @closenesses[rival] and position < rival)
 }
 
 pub data BadEntry { line: Int, message: Text }

@@ -97,7 +97,7 @@ test "a pattern matches the whole sort, or not at all" {
   expect (closest_name("a : {written}", binders) is not none) == is_match
 }
 
-test "the entry with the most symbols is the closest, wherever it is" {
+test "the entry with the greatest closeness is chosen, wherever it is" {
   (further, closer) = each(
     ("_", "_ _"),
     ("_ _", "_ _ _"),
@@ -142,9 +142,9 @@ fn random_expression(edit rng: random.Rng, depth: Int, special: [Text]) -> Text 
 fn closest_by_search(entries: [Entry], sort: Term, sorts: [read Term]) -> Int? {
   var closest: Int? = none, most = -1
   for position, entry in entries {
-    if matches(entry.pattern, sort, sorts) and symbol_count(entry.pattern) > most {
+    if matches(entry.pattern, sort, sorts) and entry.pattern.closeness() > most {
       closest = position
-      most = symbol_count(entry.pattern)
+      most = entry.pattern.closeness()
     }
   }
 

@@ -33,7 +33,7 @@ pub spec fn is_match(pattern: Pattern, term: Term, sorts: [Term]) -> Bool {
   }
 }
 
-// What README.md says that a pattern counts.
+// What README.md says that a pattern's closeness is.
 pub spec fn closeness(pattern: Pattern) -> Int {
   match pattern {
     :anything => 0
@@ -65,15 +65,15 @@ pub fn matches(pattern: Pattern, term: Term, sorts: [read Term]) -> Bool {
   }
 }
 
-// Of the patterns that match a sort, the one with the most symbols is the closest.
-pub fn symbol_count(pattern: Pattern) -> Int {
-  claim result == closeness(pattern)
+// Of the patterns that match a sort, the one with the greatest closeness is used.
+pub fn Pattern.closeness(self) -> Int {
+  claim result == closeness(self)
 
-  match pattern {
+  match self {
     :anything => 0
     :constant(_) | :numeral(_) => 1
-    :variable(inner) | :prefix(_, inner) => 1 + symbol_count(inner)
-    :infix(_, left, right) => 1 + symbol_count(left) + symbol_count(right)
+    :variable(inner) | :prefix(_, inner) => 1 + inner.closeness()
+    :infix(_, left, right) => 1 + left.closeness() + right.closeness()
   }
 }
 
