@@ -1,8 +1,7 @@
-// Numbers the nodes, and expands the last one.
+import ./statements { archive_of }
+
 fn expand_last(nodes: [Text], max_symbols: Size = 1_000_000) -> Term {
-  var text = "nameless 1\n"
-  for number, node in nodes { text.add("{number} {node}\n") }
-  archive = parse("{text}theorem t {nodes.size - 1}\nend\n")
+  archive = parse(archive_of(nodes))
   archive.expand(archive.theorems[0], max_symbols)
 }
 

@@ -3,6 +3,7 @@ import system { FakeLog, FakeStdout }
 import ./legacy { Legacy }
 import ./statements {
   archive_with_clashes, plain_names, primed_names, random_archive, random_letters_file,
+  with_minuses_apart,
 }
 import ./syntax
 
@@ -128,9 +129,6 @@ test "the limit on symbols bounds a line's size, whichever words are long" (seed
     expect line.size <= 150 * max_symbols
   }
 }
-
-// Taking the parentheses out of `-(-x)` leaves `--x`. That's refused, but not for lack of them.
-fn with_minuses_apart(text: Str) -> Text { text.replace("--", "- -").replace("--", "- -") }
 
 // Returns the text once for each choice of which pairs of parentheses to keep.
 fn every_bracketing(text: Str) -> List<Text> {

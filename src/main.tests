@@ -1,6 +1,7 @@
 // These tests run the real main on a simulated machine.
 import random
 import server/scenarios { CommandResult, run_command, write_file }
+import ./statements { with_clashes }
 
 fn with_tool(scene: fn()) { scenarios.run(main, autostart: false, scene) }
 
@@ -281,11 +282,9 @@ fn lettered(entries: Str, source: [Str]) -> List<Text> {
   catalog_of(source, "--letters letters")
 }
 
-// A variable that's written as `x_2` has the hint `x`, and so on up to `x_6`.
+// A variable that's written as `x_2` has the hint `x`, as `with_clashes` explains.
 fn catalog_of(source: [Str], options: Str = "") -> List<Text> {
-  var stored = run_command("encode -", input: source.join("\n")).stdout
-  for number in 2..=6 { stored = stored.replace("_{number} ", " ") }
-  write_file("archive", stored)
+  write_file("archive", with_clashes(run_command("encode -", input: source.join("\n")).stdout))
   printed = run_command("catalog archive {options}")
   expect printed.exit_code == 0 and printed.stderr == ""
   printed.stdout.lines().map(line => "{line}")

@@ -5,16 +5,33 @@ import ./legacy { Legacy }
 import ./syntax { Binder, Infix, Prefix }
 import ./term { Term }
 
-// Encodes a statement with the Rust encoder. That can't make hints that clash, so here a variable
-// written as `x_2` gets the hint `x`.
+// Numbers the nodes, and makes the last one the statement of a theorem `t`.
+pub fn archive_of(nodes: [Text]) -> Text {
+  var text = "nameless 1\n"
+  for number, node in nodes { text.add("{number} {node}\n") }
+  "{text}theorem t {nodes.size - 1}\nend\n"
+}
+
+// The encoder can't make hints that clash. So a test writes a variable as `x_2`, and so on up to
+// `x_6`, and this gives it the hint `x` in the encoded archive.
+pub fn with_clashes(encoded: Str) -> Text {
+  var text: Text = encoded
+  for number in 2..=6 { text = text.replace("_{number} ", " ") }
+  text
+}
+
 pub fn archive_with_clashes(statement: Str) -> Text {
-  Legacy.encode("t: {statement}").replace("_2 ", " ").replace("_3 ", " ")
+  with_clashes(Legacy.encode("t: {statement}"))
 }
 
 pub fn term_of(statement: Str) -> Term {
   stored = archive.parse(archive_with_clashes(statement))
   stored.expand(stored.theorems[0], 1_000_000)
 }
+
+// Text that a test has pieced together may have minus signs that touch, and would be refused just
+// for that. Matches don't overlap, so the first pass leaves `---` as `- --`.
+pub fn with_minuses_apart(text: Str) -> Text { text.replace("--", "- -").replace("--", "- -") }
 
 // Hints and constants come from these few names, which the program also makes up, so they clash.
 pub const plain_names: List<Text> = ["n", "m", "x", "n1", "Nat", "α"]
@@ -25,9 +42,8 @@ pub const primed_names: List<Text> = ["n", "n", "n", "n'", "n'", "n''", "n'''", 
 // Returns an archive of one theorem, `t`, that has `operators` operators and binders.
 pub fn random_archive(edit rng: random.Rng, operators: Int, names: [Text] = plain_names) -> Text {
   var nodes = Map<Text, Int>()
-  root = add_random_node(edit rng, operators, 0, names, edit nodes)
-  lines = nodes.map((node, number) => "{number} {node}\n")
-  "nameless 1\n{lines.join("")}theorem t {root}\nend\n"
+  _ = add_random_node(edit rng, operators, 0, names, edit nodes)
+  archive_of(nodes.keys())
 }
 
 // Returns a letters file for those archives. Its names are theirs too, or as long as they may be.

@@ -1,6 +1,7 @@
 // README.md's table of operators is the authority. These tests read it, and hold the printer's
 // table and the encoder's to it separately, so that the same slip in both can't pass.
 import ./legacy { BadLine, Legacy }
+import ./statements { archive_of, with_minuses_apart }
 
 const readme: [u8] = embed "../README.md"
 
@@ -87,12 +88,6 @@ fn Documented.begin_node(self, first: Str, edit nodes: List<Text>) -> Text {
   if @form is :binder { "{@word} x {nodes.size - 1}" } else { "{@word} {nodes.size - 1}" }
 }
 
-fn archive_of(nodes: [Text]) -> Text {
-  var text = "nameless 1\n"
-  for number, node in nodes { text.add("{number} {node}\n") }
-  "{text}theorem t {nodes.size - 1}\nend\n"
-}
-
 // `a + (b * c)`, for any two operators.
 fn nested_on_the_right(first: Documented, second: Documented) -> Text {
   var nodes = List<Text>()
@@ -136,7 +131,7 @@ test "the encoder lets a binder or a prefix operator begin any operand but an ar
   operators = documented_operators()
   for first in operators {
     for second in operators.filter(op => op.form is not :infix(_)) {
-      line = "t: {first.opening("a")}{second.opening("b")}c".replace("--", "- -")
+      line = with_minuses_apart("t: {first.opening("a")}{second.opening("b")}c")
       encoded = Legacy.encode(line) catch _ { "" }
       expect (encoded == nested_on_the_right(first, second)) == (first.word != "apply")
     }
