@@ -1,35 +1,25 @@
 #!/usr/bin/env python3
 """Runs the built program, $PROGRAM, on a long archive and on the largest statements it allows."""
-import os
 import re
-import subprocess
-import time
+
+from helpers import archive_of, encode, expect_success, run, stay_on_one_core
 
 DEEPEST = 4096
 
-# The program and its Rust half take turns. On separate cores, waking each other can take ten times
-# as long as the work, and swamp the times that are compared here.
-if hasattr(os, "sched_setaffinity"):
-    os.sched_setaffinity(0, {min(os.sched_getaffinity(0))})
+stay_on_one_core(min)
 
 
-def run(label, command, text, *options):
-    start = time.monotonic()
-    done = subprocess.run(
-        [os.environ["PROGRAM"], command, "-", *options],
-        input=text,
-        capture_output=True,
-        encoding="utf-8",
-    )
-    print(f"{label}, {command}: {time.monotonic() - start:.1f} s")
+def run_and_log(label, command, text, *options):
+    done = run(command, text, *options)
+    print(f"{label}, {command}: {done.seconds:.1f} s")
     return done
 
 
 def expect_round_trip(label, source):
-    encoded = run(label, "encode", source)
-    assert (encoded.returncode, encoded.stderr) == (0, ""), encoded.stderr
-    printed = run(label, "catalog", encoded.stdout)
-    assert (printed.returncode, printed.stderr) == (0, ""), printed.stderr
+    encoded = run_and_log(label, "encode", source)
+    assert (encoded.exit_code, encoded.stderr) == (0, ""), encoded.stderr
+    printed = run_and_log(label, "catalog", encoded.stdout)
+    assert (printed.exit_code, printed.stderr) == (0, ""), printed.stderr
     assert printed.stdout == source, label
 
 
@@ -41,11 +31,6 @@ def doubled(leaf, times):
     return text
 
 
-def archive_of(nodes):
-    lines = "".join(f"{number} {node}\n" for number, node in enumerate(nodes))
-    return f"nameless 1\n{lines}theorem t {len(nodes) - 1}\nend\n"
-
-
 line = "t{0}: ∀ a b : Nat, a < {0} → ∃ c : Nat, a * (b + c) = f{0} c\n"
 many = "".join(line.format(n) for n in range(100_000))
 expect_round_trip("100,000 theorems", many)
@@ -53,8 +38,8 @@ expect_round_trip("100,000 theorems", many)
 for command in ["encode", "catalog"]:
     for stray, message in [("\r", "a carriage return"), ("\u2028", "U+2028")]:
         text = many.replace("\n", "\r\n") + f"#{stray}"
-        refused = run(f"{message} after 100,000 lines", command, text)
-        assert (refused.returncode, refused.stdout) == (2, ""), command
+        refused = run_and_log(f"{message} after 100,000 lines", command, text)
+        assert (refused.exit_code, refused.stdout) == (2, ""), command
         assert refused.stderr.startswith(f"theorems: -:100001: {message}"), refused.stderr
 
 levels = DEEPEST - 1
@@ -72,9 +57,9 @@ expect_round_trip("deep in repeated lists", "t: " + "∀ x y z : S, " * (levels 
 expect_round_trip("deep in a shared sort", "t: ∀ x y : " + "¬" * (levels - 2) + "S, x\n")
 expect_round_trip("deep under a hint in use", "t: ∀ x : x, " + "∀ x : S, " * (levels - 1) + "x\n")
 for sort, letter in [("List" + " a" * (levels - 1), "xs"), ("a → " * (levels - 1) + "Prop", "P")]:
-    encoded = run("deep in choosing a letter", "encode", f"t: ∀ _0 : {sort}, _0\n")
-    printed = run("deep in choosing a letter", "catalog", encoded.stdout)
-    assert (printed.returncode, printed.stdout) == (0, f"t: ∀ {letter} : {sort}, {letter}\n")
+    encoded = run_and_log("deep in choosing a letter", "encode", f"t: ∀ _0 : {sort}, _0\n")
+    printed = run_and_log("deep in choosing a letter", "catalog", encoded.stdout)
+    assert (printed.exit_code, printed.stdout) == (0, f"t: ∀ {letter} : {sort}, {letter}\n")
 
 parts = " ∧ ".join(doubled("a", times) for times in (18, 17, 16, 15, 13, 8, 4, 3, 2, 1))
 million = f"¬a ∧ a ∧ {parts}"
@@ -93,14 +78,14 @@ for label, statement, reason in [
     ("one symbol too many", f"¬{million}", "it has more than 1,000,000 symbols (see --max-symbols)"),
     ("one level too many", "¬" * DEEPEST + "p", "it's more than 4,096 levels deep"),
 ]:
-    encoded = run(label, "encode", f"before: a\nt: {statement}\nafter: b\n")
-    printed = run(label, "catalog", encoded.stdout)
-    assert (printed.returncode, printed.stdout) == (1, "before: a\nafter: b\n"), label
+    encoded = run_and_log(label, "encode", f"before: a\nt: {statement}\nafter: b\n")
+    printed = run_and_log(label, "catalog", encoded.stdout)
+    assert (printed.exit_code, printed.stdout) == (1, "before: a\nafter: b\n"), label
     assert printed.stderr == f"theorems: t is left out: {reason}\n", printed.stderr
 
-encoded = run("a higher limit", "encode", f"t: ¬{million}\n")
-printed = run("a higher limit", "catalog", encoded.stdout, "--max-symbols", "1000001")
-assert (printed.returncode, printed.stdout) == (0, f"t: ¬{million}\n"), printed.stderr
+encoded = run_and_log("a higher limit", "encode", f"t: ¬{million}\n")
+printed = run_and_log("a higher limit", "catalog", encoded.stdout, "--max-symbols", "1000001")
+assert (printed.exit_code, printed.stdout) == (0, f"t: ¬{million}\n"), printed.stderr
 
 variables = " ".join(f"x{n}" for n in range(4000))
 body = " ∧ ".join(doubled("x0", times) for times in (18, 17, 16, 15))
@@ -110,24 +95,24 @@ expect_round_trip("4,000 hints over a huge body", f"t: ∀ {variables} : Nat, {b
 nodes = ["const Nat", "var 0", "lambda _ 0 1"] + [f"add {n} {n}" for n in range(2, 19)]
 nodes += ["add 19 18"]
 nodes += [f"forall _ 0 {n}" for n in range(20, 4020)]
-printed = run("200,000 made-up names", "catalog", archive_of(nodes))
-assert (printed.returncode, printed.stderr) == (0, ""), printed.stderr
+printed = run_and_log("200,000 made-up names", "catalog", archive_of(nodes))
+assert (printed.exit_code, printed.stderr) == (0, ""), printed.stderr
 assert printed.stdout.startswith("t: ∀ n m k n1 n2 ")
 
 # 4,000 hints that clash, around nearly 200,000 more, for which every primed name is taken.
 nodes = ["const Nat", "const e", "lambda e 0 1"] + [f"add {n} {n}" for n in range(2, 19)]
 nodes += ["add 19 18"]
 nodes += [f"forall e 0 {n}" for n in range(20, 4020)]
-printed = run("200,000 hints that clash", "catalog", archive_of(nodes))
-assert (printed.returncode, printed.stderr) == (0, ""), printed.stderr
+printed = run_and_log("200,000 hints that clash", "catalog", archive_of(nodes))
+assert (printed.exit_code, printed.stderr) == (0, ""), printed.stderr
 assert printed.stdout.startswith("t: ∀ e' e'' e''' n m k n1 n2 ")
 
 # A primed hint is written out at each use, and each use here is under a binder with a primed hint.
 hint = "a" * 380
 nodes = ["var 1"] + [f"add {n} {n}" for n in range(18)]
 nodes += ["const S", f"const {hint}", "eq 18 20", f"forall {hint}' 19 21", f"forall {hint} 19 22"]
-printed = run("100 MB of primed names", "catalog", archive_of(nodes))
-assert (printed.returncode, printed.stderr) == (0, ""), printed.stderr
+printed = run_and_log("100 MB of primed names", "catalog", archive_of(nodes))
+assert (printed.exit_code, printed.stderr) == (0, ""), printed.stderr
 name = f"{hint}''"
 assert printed.stdout == f"t: ∀ {name} {hint}' : S, {doubled(name, 18)} = {hint}\n"
 
@@ -142,18 +127,13 @@ for label, nodes, reason in [
     ("a long hint", ["var 0"] + doublings + ["const S", f"forall {long} 19 18"], too_long),
     ("a million levels", ["num 1"] + [f"neg {n}" for n in range(1_000_000)], "4,096 levels deep"),
 ]:
-    refused = run(label, "catalog", archive_of(nodes))
-    assert (refused.returncode, refused.stdout) == (1, ""), label
+    refused = run_and_log(label, "catalog", archive_of(nodes))
+    assert (refused.exit_code, refused.stdout) == (1, ""), label
     assert reason in refused.stderr, refused.stderr
 
 
 def seconds_for(command, text):
-    start = time.monotonic()
-    done = subprocess.run(
-        [os.environ["PROGRAM"], command, "-"], input=text.encode(), capture_output=True
-    )
-    assert (done.returncode, done.stderr) == (0, b""), done.stderr
-    return time.monotonic() - start
+    return expect_success(run(command, text)).seconds
 
 
 def expect_times_to_add(command, nestings, parts, depth, size):
@@ -205,8 +185,7 @@ def under(binder, first="", last=""):
 
     def nest(depth, part):
         source = f"t: {first}{''.join(binder.format(n) for n in range(depth))}{part}{last}\n"
-        command = [os.environ["PROGRAM"], "encode", "-"]
-        return subprocess.check_output(command, input=source, encoding="utf-8").replace("_2 ", " ")
+        return encode(source).replace("_2 ", " ")
 
     return nest
 
@@ -236,9 +215,7 @@ def with_primes_taken(depth, part):
     variables = [f"v{n}" for n in range(depth)]
     uses = " + ".join(variables)
     source = f"t: ∀ {' '.join(variables)} : S, {part} = e ∧ ∀ e' e'' e''' : S, {uses}\n"
-    command = [os.environ["PROGRAM"], "encode", "-"]
-    encoded = subprocess.check_output(command, input=source, encoding="utf-8")
-    return re.sub(r"forall v\d+", "forall e", encoded)
+    return re.sub(r"forall v\d+", "forall e", encode(source))
 
 
 expect_times_to_add(

@@ -1,46 +1,25 @@
 #!/usr/bin/env python3
 """Runs the built program, $PROGRAM, with long letters files and the largest entries they allow."""
-import os
 import string
-import subprocess
-import time
 
-# The program and its Rust half take turns. On separate cores, waking each other can take ten times
-# as long as the work, and swamp the times that are compared here.
-if hasattr(os, "sched_setaffinity"):
-    os.sched_setaffinity(0, {max(os.sched_getaffinity(0))})
+from helpers import archive_of, encode, expect_success, run, stay_on_one_core
 
-
-def encoded(source):
-    command = [os.environ["PROGRAM"], "encode", "-"]
-    return subprocess.check_output(command, input=source, encoding="utf-8")
-
-
-def timed(archive, *options):
-    start = time.monotonic()
-    command = [os.environ["PROGRAM"], "catalog", "-", *options]
-    printed = subprocess.check_output(command, input=archive, encoding="utf-8")
-    return printed, time.monotonic() - start
+stay_on_one_core(max)
 
 
 def catalog(label, archive, entries):
     """Returns the catalog, which shouldn't take much more than twice as long with the entries."""
     with open("letters", "w", encoding="utf-8") as file:
         file.write("\n".join(entries))
-    _, without = timed(archive)
-    printed, seconds = timed(archive, "--letters", "letters")
-    print(f"{label}: {seconds:.1f} s, and {without:.1f} s without the letters")
-    assert seconds < 2 * without + 2, label
-    return printed
-
-
-def archive_of(nodes):
-    lines = "".join(f"{number} {node}\n" for number, node in enumerate(nodes))
-    return f"nameless 1\n{lines}theorem t {len(nodes) - 1}\nend\n"
+    without = expect_success(run("catalog", archive)).seconds
+    printed = expect_success(run("catalog", archive, "--letters", "letters"))
+    print(f"{label}: {printed.seconds:.1f} s, and {without:.1f} s without the letters")
+    assert printed.seconds < 2 * without + 2, label
+    return printed.stdout
 
 
 line = "t{0}: ∀ R : Ring{1}, ∀ {2} {3} {4} : carrier R, {2} * ({3} + {4}) = f{0} {4}\n"
-many = encoded("".join(line.format(n, n % 900, "_a", "_b", "_c") for n in range(100_000)))
+many = encode("".join(line.format(n, n % 900, "_a", "_b", "_c") for n in range(100_000)))
 entries = [f"a{n} b c : carrier (_ : Ring{n})" for n in range(900)] + ["x : carrier _"] * 100
 assert catalog("100,000 theorems and 1,000 entries", many, entries) == "".join(
     line.format(n, n % 900, f"a{n % 900}", "b", "c") for n in range(100_000)
@@ -59,7 +38,7 @@ for label, pattern, binders, sort in [
 ]:
     levels = 4094 - binders.count("∀") - sum(sort.count(symbol) for symbol in "¬+→")
     line = f"t: {binders}{'¬' * levels}∀ _0 : {sort}, _0\n"
-    assert catalog(label, encoded(line), [f"u:{pattern}"]) == line.replace("_0", "u"), label
+    assert catalog(label, encode(line), [f"u:{pattern}"]) == line.replace("_0", "u"), label
 
 # The sort of each of nearly 200,000 variables is one whose own sort is a name of 50 MB.
 nodes = [f"const {'a' * 50_000_000}", "var 0", "lambda _ 1 1"]
