@@ -39,6 +39,35 @@ def encode(source):
     return expect_success(run("encode", source)).stdout
 
 
-def archive_of(nodes):
-    lines = "".join(f"{number} {node}\n" for number, node in enumerate(nodes))
-    return f"nameless 1\n{lines}theorem t {len(nodes) - 1}\nend\n"
+class Nodes:
+    """Builds an archive. Each method that adds nodes returns the number of its outermost one."""
+
+    def __init__(self):
+        self.lines = []
+
+    def add(self, *words):
+        number = len(self.lines)
+        self.lines.append(" ".join(map(str, [number, *words])) + "\n")
+        return number
+
+    def doubled(self, leaf, times):
+        """Adds a sum in which the leaf is used 2 ** times times."""
+        total = leaf
+        for _ in range(times):
+            total = self.add("add", total, total)
+        return total
+
+    def huge_sum(self, leaf):
+        """Adds a sum in which the leaf is used 196,608 times. If that has three symbols, the sum
+        has nearly 800,000."""
+        third = self.doubled(leaf, 16)
+        return self.add("add", self.doubled(third, 1), third)
+
+    def forall(self, hints, sort, body):
+        """Adds a binder around the body for each hint, with the first outermost."""
+        for hint in reversed(hints):
+            body = self.add("forall", hint, sort, body)
+        return body
+
+    def archive(self, statement):
+        return f"nameless 1\n{''.join(self.lines)}theorem t {statement}\nend\n"

@@ -2,7 +2,7 @@
 """Runs the built program, $PROGRAM, on a long archive and on the largest statements it allows."""
 import re
 
-from helpers import archive_of, encode, expect_success, run, stay_on_one_core
+from helpers import Nodes, encode, expect_success, run, stay_on_one_core
 
 DEEPEST = 4096
 
@@ -75,8 +75,9 @@ def check_largest_statements():
 
 def check_statements_just_over_a_limit():
     too_large = f"¬{a_million_symbols()}"
+    many_symbols = "it has more than 1,000,000 symbols (see --max-symbols)"
     for label, statement, reason in [
-        ("one symbol too many", too_large, "it has more than 1,000,000 symbols (see --max-symbols)"),
+        ("one symbol too many", too_large, many_symbols),
         ("one level too many", "¬" * DEEPEST + "p", "it's more than 4,096 levels deep"),
     ]:
         done = run_and_log(label, "catalog", encode(f"before: a\nt: {statement}\nafter: b\n"))
@@ -88,18 +89,33 @@ def check_statements_just_over_a_limit():
 
 
 def check_statements_far_over_a_limit():
+    def sum_of(leaf, doublings):
+        nodes = Nodes()
+        return nodes.archive(nodes.doubled(nodes.add(leaf), doublings))
+
+    def sum_of_variable(hint, doublings):
+        nodes = Nodes()
+        body = nodes.doubled(nodes.add("var 0"), doublings)
+        return nodes.archive(nodes.forall([hint], nodes.add("const S"), body))
+
+    def negatives(count):
+        nodes = Nodes()
+        statement = nodes.add("num 1")
+        for _ in range(count):
+            statement = nodes.add("neg", statement)
+        return nodes.archive(statement)
+
     # Each of the long words would make a line of 26 GB.
-    long = "a" * 100_000
-    doublings = [f"add {n} {n}" for n in range(18)]
+    name, digits = "a" * 100_000, "1" * 100_000
     too_long = "its names and numerals take more than 100,000,000 bytes"
-    for label, nodes, reason in [
-        ("2^200 symbols", ["num 1"] + [f"add {n} {n}" for n in range(200)], "has more than 1,000,000"),
-        ("a long name", [f"const {long}"] + doublings, too_long),
-        ("a long numeral", [f"num {'1' * len(long)}"] + doublings, too_long),
-        ("a long hint", ["var 0"] + doublings + ["const S", f"forall {long} 19 18"], too_long),
-        ("a million levels", ["num 1"] + [f"neg {n}" for n in range(1_000_000)], "4,096 levels deep"),
+    for label, archive, reason in [
+        ("2^200 symbols", sum_of("num 1", 200), "has more than 1,000,000"),
+        ("a long name", sum_of(f"const {name}", 18), too_long),
+        ("a long numeral", sum_of(f"num {digits}", 18), too_long),
+        ("a long hint", sum_of_variable(name, 18), too_long),
+        ("a million levels", negatives(1_000_000), "4,096 levels deep"),
     ]:
-        done = run_and_log(label, "catalog", archive_of(nodes))
+        done = run_and_log(label, "catalog", archive)
         assert (done.exit_code, done.stdout) == (1, ""), label
         assert reason in done.stderr, done.stderr
 
@@ -112,28 +128,29 @@ def check_many_hints():
 
 
 def check_many_made_up_names():
-    # 4,000 binders around nearly 200,000 more, none of which has a hint.
-    nodes = ["const Nat", "var 0", "lambda _ 0 1"] + [f"add {n} {n}" for n in range(2, 19)]
-    nodes += ["add 19 18"]
-    nodes += [f"forall _ 0 {n}" for n in range(20, 4020)]
-    printed = catalog("200,000 made-up names", archive_of(nodes))
-    assert printed.startswith("t: ∀ n m k n1 n2 ")
-
-    # 4,000 hints that clash, around nearly 200,000 more, for which every primed name is taken.
-    nodes = ["const Nat", "const e", "lambda e 0 1"] + [f"add {n} {n}" for n in range(2, 19)]
-    nodes += ["add 19 18"]
-    nodes += [f"forall e 0 {n}" for n in range(20, 4020)]
-    printed = catalog("200,000 hints that clash", archive_of(nodes))
-    assert printed.startswith("t: ∀ e' e'' e''' n m k n1 n2 ")
+    """4,000 binders are around nearly 200,000 more. Either none has a hint, or all have one that
+    clashes, so that its primes soon run out."""
+    for label, hint, body, beginning in [
+        ("200,000 made-up names", "_", "var 0", "t: ∀ n m k n1 n2 "),
+        ("200,000 hints that clash", "e", "const e", "t: ∀ e' e'' e''' n m k n1 n2 "),
+    ]:
+        nodes = Nodes()
+        nat = nodes.add("const Nat")
+        functions = nodes.huge_sum(nodes.add("lambda", hint, nat, nodes.add(body)))
+        statement = nodes.forall([hint] * 4000, nat, functions)
+        assert catalog(label, nodes.archive(statement)).startswith(beginning), label
 
 
 def check_long_primed_hint():
     """The limit on bytes counts a variable as its hint. So this statement is within it, and has to
     be printed whole, though its primes take the line past 100 MB."""
     hint = "a" * 380
-    nodes = ["var 1"] + [f"add {n} {n}" for n in range(18)]
-    nodes += ["const S", f"const {hint}", "eq 18 20", f"forall {hint}' 19 21", f"forall {hint} 19 22"]
-    printed = catalog("100 MB of primed names", archive_of(nodes))
+    nodes = Nodes()
+    uses_of_outer = nodes.doubled(nodes.add("var 1"), 18)
+    sort = nodes.add("const S")
+    body = nodes.add("eq", uses_of_outer, nodes.add("const", hint))
+    statement = nodes.forall([hint, f"{hint}'"], sort, body)
+    printed = catalog("100 MB of primed names", nodes.archive(statement))
     name = f"{hint}''"
     assert printed == f"t: ∀ {name} {hint}' : S, {doubled(name, 18)} = {hint}\n"
 
