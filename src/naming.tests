@@ -51,37 +51,30 @@ test "a hint that gave way leaves its name to an inner one" {
   expect names("∀ e_2 : Real, P e ∧ ∀ e_3 : Real, e_2 < e_3") == "e' e"
 }
 
-test "a primed name doesn't hide a constant that's needed" {
+test "a hint that clashes gets its first free primed name" {
+  // A constant isn't free, wherever it is in the statement.
   expect names("∀ e_2 : Real, F e e' e_2") == "e''"
   expect names("∀ e_2 : Real, F e e'' e_2") == "e'"
-  expect names("∀ e_2 : Real, F e e' e'' e''' e_2") == "x"
   expect names("∀ e_2 : Real, ∀ a : Fin e', e") == "e'' a"
-}
-
-test "a primed name doesn't cost an inner binder its hint" {
-  expect names("∀ x x_2 x' : S, F x x_2 x'") == "x x'' x'"
-  expect names("∀ x x_2 x' x'' x''' : S, F x x_2") == "x s x' x'' x'''"
-  expect names("∀ x x_2 : S, ∀ a : ∃ x' : S, x_2, x") == "x x'' a x'"
-}
-
-test "an enclosing binder's name is skipped, even if it isn't needed" {
-  expect names("∀ x' x x_2 : S, x") == "x' x x''"
-}
-
-test "a primed name is skipped if it's a hint or a constant anywhere in the statement" {
   expect names("P x' ∧ ∀ x x_2 : S, x < x_2") == "x x''"
   expect names("∀ x : S, ∀ x_2 : Fin x', x < x_2") == "x x''"
+
+  // Nor is a hint, wherever it is, and whether or not it's kept.
+  expect names("∀ x x_2 x' : S, F x x_2 x'") == "x x'' x'"
+  expect names("∀ x x_2 : S, ∀ a : ∃ x' : S, x_2, x") == "x x'' a x'"
   expect names("∀ x : S, (∃ x_2 : S, x < x_2) ∧ ∃ x' : S, x < x'") == "x x'' x'"
   expect names("∀ x x_2 : S, x < x_2 ∧ ∀ x' : S, x < x'") == "x x'' x'"
   expect names("∀ x x_2 : S, ∀ x' : Fin x_2, x") == "x x'' x'"
-}
-
-test "a hint that clashed isn't free for another variable" {
   expect names("∀ e'_2 : S, e' ∧ ∀ e_2 : S, e") == "e'' e'''"
+
+  // Nor is an enclosing binder's name, even if it isn't needed, or came from a letters file.
+  expect names("∀ x' x x_2 : S, x") == "x' x x''"
+  expect names("∀ _a n n_2 n'' : S, n", "n' : S") == "n' n n''' n''"
 }
 
-test "a primed name is skipped if an enclosing binder has it from a letters file" {
-  expect names("∀ _a n n_2 n'' : S, n", "n' : S") == "n' n n''' n''"
+test "a variable is named from its sort if none of its hint's primed names is free" {
+  expect names("∀ e_2 : Real, F e e' e'' e''' e_2") == "x"
+  expect names("∀ x x_2 x' x'' x''' : S, F x x_2") == "x s x' x'' x'''"
   expect names("∀ _a n n_2 n_3 : S, n ∧ ∀ n'' : S, 0", "n' : S") == "n' n n''' n'1 n''"
   expect names("∀ _a _b _c n n_2 : S, n", "n' n'' n''' t : S") == "n' n'' n''' n t"
 }
