@@ -125,17 +125,9 @@ fn Parser.unexpected(self, wanted: Str) -> Malformed {
 
 // Reads as far as the first operator whose level is below `lowest`.
 fn Parser.expression(edit self, lowest: Int) -> Pattern {
-  is_bare_numeral = @peek() is some(token) and is_numeral(token)
-  is_argument = lowest > Infix.apply.level
   var pattern = @operand()
-  if is_bare_numeral and not is_argument and @next_operator() is some(:apply) {
-    fail Malformed {
-      message: "a numeral can only be applied if it's in parentheses, as in '(2) x'",
-    }
-  }
-
   while @next_operator() is some(operator) and operator.level >= lowest {
-    if operator != :apply { @at += 1 }
+    @at += 1
     right = @expression(operator.level + if operator.grouping == :right { 0 } else { 1 })
     pattern = :infix(operator, pattern, right)
     if operator.grouping == :neither
@@ -149,20 +141,43 @@ fn Parser.expression(edit self, lowest: Int) -> Pattern {
   pattern
 }
 
-// An application has no token of its own, and is known by its argument's first one.
+// This is never an application, which has no token of its own.
 fn Parser.next_operator(self) -> Infix? {
   token = try @peek()
-  if token == "(" or token.char_list().all(can_continue_name) { return Infix.apply }
   Infix.all.first_where(operator => operator.symbol.trim() == token)
 }
 
 fn Parser.operand(edit self) -> Pattern {
-  token: Text = @peek() else fail @unexpected("a pattern")
-  if Prefix.all.first_where(known => known.symbol == token) is some(operator) {
-    @at += 1
-    return :prefix(operator, @expression(operator.level + 1))
+  token = @peek() else fail @unexpected("a pattern")
+  operator = Prefix.all.first_where(known => known.symbol == token) else return @application()
+  @at += 1
+  :prefix(operator, @expression(operator.level + 1))
+}
+
+// Reads an atom and any arguments that follow it, which bind more tightly than any operator.
+fn Parser.application(edit self) -> Pattern {
+  is_bare_numeral = @peek() is some(token) and is_numeral(token)
+  var pattern = @atom()
+  while @is_at_argument() {
+    if is_bare_numeral {
+      fail Malformed {
+        message: "a numeral can only be applied if it's in parentheses, as in '(2) x'",
+      }
+    }
+
+    pattern = :infix(:apply, pattern, @atom())
   }
 
+  pattern
+}
+
+fn Parser.is_at_argument(self) -> Bool {
+  @peek() is some(token) and (token == "(" or token.char_list().all(can_continue_name))
+}
+
+// Reads one word, or a pattern in parentheses.
+fn Parser.atom(edit self) -> Pattern {
+  token: Text = @peek() else fail @unexpected("a pattern")
   if token == "(" { return @enclosed() }
 
   pattern: Pattern = if token == "_" {
