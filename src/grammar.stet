@@ -15,11 +15,12 @@ pub type Written =
   | infix(Infix, Written, Written)
   | binder(kind: Binder, name: Text, sort: Written, body: Written, is_listed: Bool)
 
-// Two minus signs never touch, since they'd look like the start of a comment.
+// The exact text of a written statement, with its spaces and parentheses.
 pub spec fn spelling(written: Written) -> [u8] {
   match written {
     :name(word) | :numeral(word) => word.bytes
     :enclosed(inner) => "(".bytes + spelling(inner) + ")".bytes
+    // Two minus signs never touch, since they'd look like the start of a comment.
     :prefix(:negative, operand) if operand is :prefix(:negative, _) =>
       "- ".bytes + spelling(operand)
     :prefix(operator, operand) => operator.symbol.bytes + spelling(operand)

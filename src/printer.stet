@@ -12,6 +12,15 @@ import ./syntax { Binder, Infix, Prefix }
 // after it has the level `next`. That's none if a bracket, a comma or the end comes first.
 pub data Place { lowest: Int, next: Int? }
 
+// An operand needs its operator's level on the side that the operator groups from, and one more on
+// the other. Application has the highest level to itself, and groups from the left, so only an
+// argument needs more than that level.
+fn Place.is_argument(self) -> Bool { @lowest > Infix.apply.level }
+
+// A function needs just that level. So does the left operand of `∘`, but only a function has an
+// application next.
+fn Place.is_function(self) -> Bool { @lowest == Infix.apply.level and @next == Infix.apply.level }
+
 const alone = Place { lowest: 0, next: none }
 
 pub spec fn printed_form(statement: Named) -> Written { bracketed(listed(statement, []), alone) }
@@ -35,14 +44,13 @@ pub fn print(statement: Named) -> Text {
 // keep it from taking in what comes after it, as in `p ∧ (∀ x : S, q) ∨ r`. A numeral only needs
 // them as a function, as in `(2) x`.
 fn needs_parentheses(named: Named, place: Place) -> Bool {
-  is_argument = place.lowest > Infix.apply.level
-  is_function = place.lowest == Infix.apply.level and place.next == Infix.apply.level
   match named {
     :name(_) => false
-    :numeral(_) => is_function
+    :numeral(_) => place.is_function()
     :infix(operator, _, _) => operator.level < place.lowest
-    :prefix(operator, _) => is_argument or (place.next is some(next) and next > operator.level)
-    :binder(_, _, _, _) => is_argument or place.next is not none
+    :prefix(operator, _) =>
+      place.is_argument() or (place.next is some(next) and next > operator.level)
+    :binder(_, _, _, _) => place.is_argument() or place.next is not none
   }
 }
 
