@@ -1,11 +1,19 @@
 # theorems
 
-Prints an archive of nameless theorems as a readable catalog. It keeps the authors' names where it
-can, puts a prime on one that clashes, chooses conventional letters for the rest, and writes as few
-parentheses as possible. The group's older Rust encoder, in legacy/, checks each statement before
-it's printed.
+A proof group's archive stores its theorems without variable names. Each variable is a number that
+counts outward to its *binder*, which is the `∀`, `∃` or `λ` that introduced it. This program prints
+such an archive as a catalog that people can read, with one line for each theorem. It chooses a name
+for each variable, and writes as few parentheses as possible, without changing what any statement
+means. The group's older Rust encoder, in legacy/, checks each line before it's printed.
 
-Build it with `stet build`, which needs cargo. Keep tmp/main.foreign beside the program.
+## Running it
+Build the program with `stet build`, which needs cargo. That writes tmp/main, and tmp/main.foreign,
+which has to stay beside it. The program has two commands, and either takes `-` for standard input.
+
+- `tmp/main catalog ARCHIVE` prints an archive's catalog, which is the main job.
+- `tmp/main encode SOURCE` prints the archive for a file of written theorems.
+
+This example makes an archive from one of the demo files, and then prints its catalog:
 
     $ tmp/main encode demo/basics.txt | tmp/main catalog -
     add_comm: ∀ n m : Nat, n + m = m + n
@@ -15,32 +23,32 @@ Build it with `stet build`, which needs cargo. Keep tmp/main.foreign beside the 
     de_morgan: ∀ p q : Prop, ¬(p ∧ q) ↔ ¬p ∨ ¬q
     gauss: ∀ n : Nat, sum (range n) (λ m : Nat, m) = n * (n - 1) / 2
 
-The old reader printed the first of those as `∀ _0 : Nat, (∀ _1 : Nat, ((_0 + _1) = (_1 + _0)))`.
-In this archive, the hints would give `∀ x, ∃ x, x < x` and `∃ e, e < e`:
+The group's old reader printed the first of those as
+`∀ _0 : Nat, (∀ _1 : Nat, ((_0 + _1) = (_1 + _0)))`.
+
+## How names are chosen
+An archive may record the name that a variable's author gave it, which is called its *hint*. A
+variable keeps its hint unless the hint *clashes*, which means that it would hide a constant or an
+outer variable that's needed in its scope.
+
+Any other name is *made up*, and is always *free*: no enclosing binder has it, and it's no constant
+or hint anywhere in the statement.
+
+A hint that clashes gets one, two or three primes, and takes the first of those names that's free.
+That adds to any primes that it has, so `a'` becomes `a''`. In this archive, the hints would give
+`∀ x, ∃ x, x < x` and `∃ e, e < e`:
 
     $ tmp/main catalog demo/clashes.archive
     unbounded: ∀ x : Real, ∃ x' : Real, x < x'
     above_e: ∃ e' : Real, e < e'
 
-A hint that clashes gets one, two or three primes, so `a'` becomes `a''`. It takes the first of
-those names that's *free*: no enclosing binder has it, and it's no constant or hint anywhere in the
-statement. If none of them is free, the variable is named from its sort, as one with no hint is.
-
-`catalog` exits with 1 if it left a theorem out, and says why on standard error. That happens when a
-variable has no binder, or a statement is over 4,096 levels deep, or expands to over a million
-symbols, which `--max-symbols N` changes. A symbol is one of the archive's nodes, and a shared one
-counts at each use. Its names and numerals may take 100 bytes for each symbol that's allowed, so 100
-MB by default, where a variable counts as its hint. A line that fails the encoder's check is left
-out too, though that would be a bug. Both commands exit with 2, and print nothing, if the file can't
-be read or a line of it is malformed. They exit with 101 if the output can't be written, or with 141
-if it's a pipe that was closed. An option that's given twice is refused with 2 as well.
-
-Only LF or CR LF ends a line. In every kind of file, a *stray break* makes its line malformed, even
-in a comment. That's a carriage return (CR) anywhere else, or U+0085, U+2028 or U+2029. The first
-one is reported ahead of any other malformed line in its file.
+A variable with no hint, or with no free primed name, is named from its *sort*, which is what comes
+after its colon. The *built-in letters* give the usual names, such as `n`, `m` and `k` for `Nat`.
+NOTES.md lists them all.
 
 ## Your own letters
-`catalog ARCHIVE --letters FILE` takes each sort's letters from a file such as demo/house.letters:
+`catalog ARCHIVE --letters FILE` takes each sort's names from a *letters file*, such as
+demo/house.letters:
 
     G H K : Group
     a b c : carrier _
@@ -55,7 +63,7 @@ Without it, the first theorem here would begin `∀ g : Group, ∀ c c1 c2 : car
     add_comm: ∀ R : Ring, ∀ r s : carrier R, r + s = s + r
     sub_self: ∀ V : Module Real, ∀ u : V, u - u = 0
 
-Each line that isn't blank or a comment is an entry of at most 1,000 characters: one or more
+Each line that isn't blank or a comment is an *entry* of at most 1,000 characters: one or more
 different names of at most 16 characters each, a colon and a pattern. A pattern is written like a
 statement with no binder, and has to match the whole sort. Spacing and spare parentheses don't
 matter.
@@ -67,14 +75,51 @@ matter.
 | A name | That constant, and never a variable. | 1 |
 | A numeral, an operator or an application | Itself. | 1 |
 
-A variable with no hint, or whose primes have run out, takes its name from the closest entry that
-matches its sort. That's the one whose pattern has the greatest closeness, adding up its parts, and a
-tie goes to the earlier line.
-It gets the entry's first free name, or else the first name with a number. If no entry matches, the
-built-in letters apply. A primed hint comes ahead of any entry.
+A variable that's named from its sort takes its name from the closest entry that matches that sort.
+That's the one whose pattern's parts add up to the greatest closeness, and a tie goes to the earlier
+line. The variable gets the entry's first free name, or else the first name with a number. If no
+entry matches, the built-in letters apply. A primed hint comes ahead of any entry.
 
-A letters file that can't be read or has a malformed line is refused as an archive is, and ahead of
-it. Either file may be `-` for standard input, but not both.
+A letters file that can't be read or has a malformed line is refused, ahead of any fault in the
+archive. Either file may be `-` for standard input, but not both.
+
+## When a theorem is left out
+If `catalog` can't print a theorem, it says why on standard error, and goes on to the next one. It
+leaves a theorem out for any of these reasons:
+
+- A variable has no binder.
+- The statement is over 4,096 levels deep.
+- The statement expands to over a million symbols, a limit that `--max-symbols N` changes. A
+  *symbol* is one of the archive's nodes, and a shared one counts at each use.
+- Its names and numerals take over 100 bytes for each symbol that's allowed, which is 100 MB by
+  default. A variable counts as its hint.
+- Its line fails the encoder's check, though that would be a bug.
+
+**Take care when you raise `--max-symbols`.** Printing a statement takes about 175 bytes of memory
+for each of its symbols, so one of 17 million takes about 3 GB. Running out of memory loses the rest
+of the catalog.
+
+**Each theorem that's too large takes 30 to 60 ms to leave out.** So even a small archive can take a
+minute, if a thousand of its theorems share one huge statement.
+
+## Exit codes
+| Code | Meaning |
+|-|-|
+| 0 | The command printed everything. |
+| 1 | `catalog` left a theorem out. |
+| 2 | A file can't be read or has a malformed line, or an option is wrong or is given twice. |
+| 101 | The output couldn't be written. |
+| 141 | The output is a pipe that was closed. |
+
+With 2, the reason goes to standard error, and nothing else is printed.
+
+## Lines and comments
+In every kind of file, blank lines are skipped, and so are comments, which are lines that begin with
+`#`.
+
+Only LF or CR LF ends a line. A *stray break* makes its line malformed, even in a comment. That's a
+carriage return (CR) anywhere else, or U+0085, U+2028 or U+2029. The first one is reported ahead of
+any other malformed line in its file.
 
 ## Statements
 A source file or a catalog has a line `name: statement` for each theorem. A name is a Latin or Greek
@@ -110,13 +155,11 @@ application, so `1 000 000` and `2(x + 1)` are malformed too. If you mean that, 
 `gcd n 1 000` has three arguments.
 
 Two minus signs that touch make a statement or a pattern malformed, since `--` doesn't begin a
-comment here. A comment is a line that begins with `#`, and it may contain `--`. A double negative
-is written `- -i`.
+comment here. A comment may contain `--`. A double negative is written `- -i`.
 
 ## Archives
 An archive begins with the line `nameless 1`, and ends with `end`. Between them are nodes, which are
-numbered from 0, and theorems. Each refers only to earlier nodes, as in demo/clashes.archive. In
-every kind of file, blank lines and lines that begin with `#` are skipped.
+numbered from 0, and theorems. Each refers only to earlier nodes, as in demo/clashes.archive.
 
 | Line | Meaning |
 |-|-|
@@ -127,10 +170,8 @@ every kind of file, blank lines and lines that begin with `#` are skipped.
 | `theorem add_comm 7` | A theorem and its statement. |
 
 ## What's proved, checked and tested
-A variable's *hint* is the name that its author gave it. Any other name that it's printed with is
-*made up*, including a primed hint.
-
-**Proved,** for any archive that `catalog` accepts, from the file's text to the printed line.
+These rules are **proved** for any archive that `catalog` accepts, from the file's text to the
+printed line.
 
 About names:
 - Each name stands for the variable or the constant that was stored in its place, so none hides
@@ -164,35 +205,37 @@ About the whole catalog:
   doesn't cover running out of stack or memory, a letter's number passing 2^63, or a crash in the
   Rust code.
 
-**Proved** for both commands: a file with a stray break is never read as theorems or as entries. The
-search for stray breaks finds the line and the kind of the first one, and finds nothing in a file
-that has none.
+For both commands, it's **proved** that a file with a stray break is never read as theorems or as
+entries. The search for stray breaks finds the line and the kind of the first one, and finds nothing
+in a file that has none.
 
-**Checked on every run,** by the Rust encoder, which reads the archive for itself. It's proved that
-no line is printed unless it passed this check:
+Two rules are **checked on every run** by the Rust encoder, which reads the archive for itself. It's
+proved that no line is printed unless it passed this check.
 - The line encodes back to its theorem's name and structure. No proof says that a line can be read
   in only one way, so that rests on this check.
 - Each variable has its hint, unless its scope needs a constant of that name, or an outer variable
   that kept the same hint.
 
-**Only tested:**
-- The Rust code, including `encode`, and that its check accepts every line that it should, with or
-  without a letters file.
-- That the operators are those of the table above. The tests read it from this file, and compare it
-  both with the printer's table, which the proofs use too, and with how the encoder groups every
-  pair of operators.
-- That src/grammar.stet allows just what the encoder does, on random statements.
-- Which source files, archives and letters files are accepted, and which fault is reported in one
-  that's refused.
-- The words of each message, and the exit codes, apart from the rule about 0 above.
-- Reading the options, the default of a million symbols, and opening the files.
-- That a letters file's entries are read as they're written, and that a pattern's operators group as
-  the encoder's do.
-- The built-in letters, which number a name gets, and that a primed hint uses up no number.
-- That variables are listed together wherever they should be.
-- That 4,096 levels fit on the stack, and that the limits keep a line to 150 bytes for each symbol
-  that's allowed.
+The rest is **only tested:**
+- The Rust code, including `encode`, has no proofs. Tests show that its check accepts the lines that
+  it should, with or without a letters file.
+- The operators are those of the table above. The tests read it from this file, and compare it both
+  with the printer's table, which the proofs use too, and with how the encoder groups every pair of
+  operators.
+- The grammar in src/grammar.stet allows just what the encoder does, on random statements.
+- The right source files, archives and letters files are accepted, and the right fault is reported
+  in one that's refused.
+- Each message has the right words and exit code. Only the rule about 0 above is proved.
+- The options are read correctly, the default is a million symbols, and the right files are opened.
+- A letters file's entries are read as they're written, and a pattern's operators group as the
+  encoder's do.
+- The built-in letters and the numbers after names are as NOTES.md says, and a primed hint uses up
+  no number.
+- Variables are listed together wherever they should be.
+- A statement of 4,096 levels fits on the stack, and the limits keep a line to 150 bytes for each
+  symbol that's allowed.
 
+## Speed
 100,000 short theorems take about 2 seconds, and a statement of a million symbols usually under
 one. The slowest ones tried, with 100 MB of names, take about a second and a half.
 
