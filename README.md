@@ -242,4 +242,4 @@ one. The slowest ones tried, with 100 MB of names, take about a second and a hal
 A letters file of 1,000 entries makes 100,000 short theorems about a fifth slower, since only the
 entries that resemble a sort are tried. The slowest files tried were built to defeat that. With 256
 entries that all match every sort, those theorems take three times as long. A statement whose
-200,000 variables each match a pattern of 990 symbols takes 5 seconds.
+200,000 variables each match a pattern with a closeness of 990 takes 5 seconds.
